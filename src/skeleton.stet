@@ -8,6 +8,8 @@ pub const max_bones = 400
 pub const max_zones = 32
 pub const max_stages = 16
 
+pub type Side = left | right | midline
+
 // How many of one bone a body has on one side. A python has some 400 vertebrae.
 pub type PerSide = Int where 0 <= it <= 1_000
 
@@ -28,6 +30,16 @@ pub data Bone {
     are_distinct(zones), "has two zones with the same name",
     stages.size <= max_stages, "can have at most 16 stages",
     are_distinct(stages.map(stage => stage.name)), "has two stages with the same name"
+
+// Returns how many of this bone a body has on that side, or in all if no side is given.
+pub fn Bone.per_body(self, side: Side?) -> Size {
+  match side {
+    some(:left) => @left
+    some(:right) => @right
+    some(:midline) => @midline
+    none => @left + @right + @midline
+  }
+}
 
 // `ages` divides the species' life, from youngest to oldest. An animal died at just one of them.
 pub data Template is Json { ages: List<Name>, bones: List<Bone> }

@@ -1,0 +1,54 @@
+// Matching what a volunteer saw against a template.
+import json { Json }
+import ./names { are_distinct, Name }
+import ./skeleton { Bone, max_ages, max_zones, Side, Template }
+
+// What a volunteer can tell about a fragment. A side or a stage is none if they can't tell, and a
+// zone is listed only if more than half of it is there.
+pub data Description is Json {
+  bone: Name,
+  side: Side? = none,
+  zones: List<Name> = [],
+  stage: Name? = none,
+} where zones.size <= max_zones and are_distinct(zones), "can have up to 32 zones, once each"
+
+// A position in a template's `ages`.
+pub type Age = Int where 0 <= it < max_ages
+
+// The ages from `youngest` through `oldest`.
+pub data Span { youngest: Age, oldest: Age } where youngest <= oldest
+
+// A Description with its names looked up. `bone` is a position in the template, `zones` says which
+// of that bone's zones are there, and `ages` is how old the animal could have been.
+pub data Piece { bone: Size, side: Side?, zones: [Bool; max_zones], ages: Span }
+
+// What the template lacks.
+pub type Misfit = bone | side | zone | stage
+
+// Fails if the template lacks something that the description names.
+pub fn identify(template: Template, seen: Description) -> Piece {
+  at = template.bones.find_where(bone => bone.name == seen.bone) else fail Misfit.bone
+  bone = template.bones[at]
+  if bone.per_body(seen.side) == 0 { fail Misfit.side }
+
+  var zones = [false; max_zones]
+  for name in seen.zones { zones[bone.zones.find(name) else fail Misfit.zone] = true }
+
+  Piece { bone: at, side: seen.side, zones, ages: ages_at(template, bone, seen.stage) }
+}
+
+// With no stage to go by, the animal could have been any age.
+fn ages_at(template: Template, bone: Bone, stage_name: Name?) -> Span {
+  name = stage_name else return Span { youngest: 0, oldest: template.ages.size - 1 }
+  stage = bone.stages.first_where(stage => stage.name == name) else fail Misfit.stage
+  Span { youngest: age_named(template, stage.youngest), oldest: age_named(template, stage.oldest) }
+}
+
+fn age_named(template: Template, name: Name) -> Age {
+  template.ages.find(name) else panic("a template has its stages' ages")
+}
+
+pub fn fits(template: Template, seen: Description) -> Bool {
+  _ = identify(template, seen) catch _ { return false }
+  true
+}
