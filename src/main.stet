@@ -11,12 +11,14 @@ import server/members
 import server/saved_state
 import ./access { Role }
 import ./accounts
+import ./digs
 import ./state { database }
 import ./templates
 
 fn add_routes(edit router: http.Router<Text>) {
   accounts.add_routes(edit router)
   templates.add_routes(edit router)
+  digs.add_routes(edit router)
   router.health("/healthz", () => true)
 }
 

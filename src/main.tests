@@ -106,3 +106,13 @@ test "a template that makes no sense is refused, with the reason" with scenarios
     }
   })
 }
+
+test "a curator opens a dig once" with scenarios {
+  with_server(() => {
+    (cy, ann) = (member("cy", :curator), member("ann", :volunteer))
+    expect ann.post("/digs", `{"name":"pit"}`).status() == 403
+    expect cy.post("/digs", `{"name":"pit"}`).status() == 201
+    expect cy.post("/digs", `{"name":"pit"}`).text_at("error") == "name_taken"
+    expect ann.get("/digs").text_at("items.0.name") == "pit"
+  })
+}
