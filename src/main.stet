@@ -12,6 +12,7 @@ import server/saved_state
 import ./access { Role }
 import ./accounts
 import ./digs
+import ./fragments
 import ./state { database }
 import ./templates
 
@@ -19,6 +20,7 @@ fn add_routes(edit router: http.Router<Text>) {
   accounts.add_routes(edit router)
   templates.add_routes(edit router)
   digs.add_routes(edit router)
+  fragments.add_routes(edit router)
   router.health("/healthz", () => true)
 }
 

@@ -1,4 +1,5 @@
 // These tests run the real server on a simulated network, disk and clock.
+import tasks
 import server/scenarios { Reply, TestClient, anonymous, as_user }
 import ./samples { wolf_json }
 
@@ -114,5 +115,104 @@ test "a curator opens a dig once" with scenarios {
     expect cy.post("/digs", `{"name":"pit"}`).status() == 201
     expect cy.post("/digs", `{"name":"pit"}`).text_at("error") == "name_taken"
     expect ann.get("/digs").text_at("items.0.name") == "pit"
+  })
+}
+
+// Runs a scene on a server that has the wolf's template, the dig "pit" and the volunteer Ann.
+fn with_pit(scene: fn(TestClient)) {
+  with_server(() => {
+    boss = log_in("boss")
+    expect boss.put("/templates/wolf", wolf_json).status() == 201
+    expect boss.post("/digs", `{"name":"pit"}`).status() == 201
+    scene(member("ann", :volunteer))
+  })
+}
+
+const femur = `"species":"wolf","bone":"femur","side":"left","zones":["head"]`
+
+// Returns the body for a new fragment. `what` is its species and description.
+fn find_json(label: Str, square: Str = "A1", depth_cm: Int = 10, what: Str = femur) -> Text {
+  "\{\"label\":\"{label}\",\"square\":\"{square}\",\"depth_cm\":{depth_cm},{what}}"
+}
+
+fn record(by: TestClient, body: Str) -> Reply { by.post("/digs/pit/fragments", body) }
+
+test "a fragment is recorded by its square and depth, and listed in pages" with scenarios {
+  with_pit(ann => {
+    expect record(ann, find_json("hc-1", "b07", 135, femur + `,"stage":"fused"`)).status() == 201
+    expect record(ann, find_json("HC-2", what: `"species":"wolf","bone":"rib"`)).status() == 201
+
+    shown = ann.get("/digs/pit/fragments/Hc-1")
+    expect shown.text_at("label") == "HC-1" and shown.text_at("square") == "B7"
+    expect shown.int_at("depth_cm") == 135 and shown.text_at("stage") == "fused"
+
+    first = ann.get("/digs/pit/fragments?limit=1")
+    second = ann.get("/digs/pit/fragments?limit=1&from={first.text_at("next")}")
+    expect first.json_at("items.0") == shown.body
+    expect second.text_at("items.0.label") == "HC-2" and second.json_at("next") == "null"
+    expect ann.get("/digs/cave/fragments").status() == 404
+    expect ann.post("/digs/cave/fragments", find_json("HC-3")).status() == 404
+  })
+}
+
+test "a find is refused if the template lacks something that it names" with scenarios {
+  with_pit(ann => {
+    for (what, code) in [
+      (femur.replace("wolf", "fox"), "unknown_species"),
+      (femur.replace("femur", "antler"), "unknown_bone"),
+      (femur.replace("left", "midline"), "unknown_side"),
+      (femur.replace("head", "chin"), "unknown_zone"),
+      (femur + `,"stage":"milk-teeth"`, "unknown_stage"),
+    ] {
+      reply = record(ann, find_json("1", what: what))
+      expect reply.status() == 422 and reply.text_at("error") == code
+    }
+
+    expect ann.get("/digs/pit/fragments").int_at("items.size") == 0
+  })
+}
+
+test "a malformed find is refused" with scenarios {
+  with_pit(ann => {
+    for body in [
+      find_json(""),
+      find_json(".."),
+      find_json("1", square: "7B"),
+      find_json("1", depth_cm: 1_000_001),
+      find_json("1", what: femur.replace(`"head"`, `"head","head"`)),
+      find_json("1", what: femur + `,"stages":["fused"]`),
+      find_json("1", what: femur + `,"recorded_by":"bo"`),
+    ] {
+      expect record(ann, body).status() == 400
+    }
+  })
+}
+
+test "when two volunteers record one fragment at once, it's recorded once" with scenarios {
+  with_pit(ann => {
+    (clients, labels) = ([ann, member("bo", :volunteer)], ["hc-1", "HC-1"])
+    statuses = simulate(only: [], () => {
+      tasks.map_index(2, i => record(clients[i], find_json(labels[i])).status())
+    })
+
+    expect statuses.sorted() == [201, 409]
+    expect ann.get("/digs/pit/fragments").int_at("items.size") == 1
+  })
+}
+
+fn record_with_key(client: TestClient, i: Int) -> Reply {
+  record(client.with_header("idempotency-key", "key-{i}"), find_json("{i}"))
+}
+
+test "whatever fails, an acknowledged find is kept and a retry doesn't add another" with scenarios {
+  with_pit(ann => {
+    replies = simulate(() => tasks.map_index(3, i => record_with_key(ann, i)))
+    for i, reply in replies {
+      if reply.end is :status(201) { expect ann.get("/digs/pit/fragments/{i}").status() == 200 }
+    }
+
+    retries = tasks.map_index(3, i => record_with_key(ann, i))
+    expect retries.all(reply => reply.status() == 201)
+    expect ann.get("/digs/pit/fragments").int_at("items.size") == 3
   })
 }

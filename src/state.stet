@@ -3,18 +3,38 @@
 import server/saved_state { Tx }
 import server/store
 import ./access { Role }
+import ./grid { Depth, Square }
+import ./names { Name }
+import ./pieces { Description }
 import ./skeleton { Template }
 
 pub data Dig { opened_at: Moment }
 
+pub data Fragment {
+  species: Name,
+  square: Square,
+  depth_cm: Depth,
+  seen: Description,
+  recorded_by: Text,
+  recorded_at: Moment,
+}
+
+// Far more than most digs yield. It keeps the slowest request to a few seconds.
+const max_fragments = 500_000
+
 pub type State {
-  pub templates: store.Table<Text, Template> = store.Table(),  // by species
-  pub digs: store.Table<Text, Dig> = store.Table(),            // by name
+  pub templates: store.Table<Text, Template> = store.Table(),          // by species
+  pub digs: store.Table<Text, Dig> = store.Table(),                    // by name
+  pub fragments: store.Table<(Text, Text), Fragment> = store.Table(),  // by dig and label
 }
 
 pub State is store.Tables
 
 pub const database = saved_state.Database<State>.new()
+
+fn State.has_template_for(self, fragment: Fragment) -> Bool {
+  @templates.read(fragment.species, template => pieces.fits(template, fragment.seen)) else false
+}
 
 pub State is saved_state.Stored {
   keeps_members = true
@@ -22,7 +42,7 @@ pub State is saved_state.Stored {
   // This runs after every change, whichever route made it. If a rule is broken, nothing is saved.
   fn rules(before: State, after: State, edit tx: Tx) {
     // A new table won't compile until it's listed here.
-    State { templates, digs } = after
+    State { templates, digs, fragments } = after
     is_curator = tx.role >= Role.curator.rank
 
     by_curator = templates.all_changes(before.templates, (_, _, _) => is_curator)
@@ -30,5 +50,18 @@ pub State is saved_state.Stored {
 
     digs_kept = digs.all_changes(before.digs, (_, old_dig, _) => is_curator and old_dig is none)
     tx.guard_rule("only a curator opens a dig, and it's never removed", digs_kept)
+
+    all_fit = fragments.all_changes(before.fragments, ((dig, _), _, new) => {
+      fragment = new else return true
+      digs.has(dig) and after.has_template_for(fragment)
+    })
+
+    tx.guard_rule("a fragment is in a dig, and fits its template", all_fit)
+
+    tx.guard_rule(
+      "the number of fragments is limited",
+      fragments.size() <= max_fragments,
+      message: "The server can't hold any more fragments.",
+    )
   }
 }

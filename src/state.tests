@@ -2,11 +2,23 @@
 // would notice if a rule were weakened or removed.
 import ./samples
 
-// Returns whether the rules let this member make this edit.
+fn fragment_of(species: Name, bone: Name, recorded_by: Str = "ann") -> Fragment {
+  Fragment {
+    species,
+    square: Square { column: 1, row: 1 },
+    depth_cm: 0,
+    seen: Description { bone },
+    recorded_by,
+    recorded_at: Moment.epoch(),
+  }
+}
+
+// Returns whether the rules let this member make this edit, when Ann has recorded one wolf's femur.
 fn is_allowed(user_id: Str, role: Role, make_edit: fn(edit State)) -> Bool {
   var before = State {}
   before.templates.put("wolf", samples.wolf())
   before.digs.put("pit", Dig { opened_at: Moment.epoch() })
+  before.fragments.put(("pit", "1"), fragment_of("wolf", "femur"))
   var after = copy before, tx = saved_state.fake_tx(user_id, Moment.epoch(), role.rank)
   make_edit(edit after)
   saved_state.run_rules(before, after, edit tx)
@@ -23,4 +35,15 @@ test "only a curator opens a dig, and it's never removed" {
   expect is_allowed("cy", :curator, state => state.digs.put("cave", dig))
   expect not is_allowed("ann", :volunteer, state => state.digs.put("cave", dig))
   expect not is_allowed("cy", :curator, state => state.digs.remove("pit"))
+}
+
+fn may_record(dig: Str, fragment: Fragment) -> Bool {
+  is_allowed("ann", :volunteer, state => state.fragments.put((dig, "2"), fragment))
+}
+
+test "a fragment is in a dig, and fits its template" {
+  expect may_record("pit", fragment_of("wolf", "jaw"))
+  expect not may_record("cave", fragment_of("wolf", "jaw"))
+  expect not may_record("pit", fragment_of("fox", "jaw"))
+  expect not may_record("pit", fragment_of("wolf", "antler"))
 }

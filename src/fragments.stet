@@ -1,0 +1,95 @@
+// The routes for the fragments that volunteers record.
+import error
+import format { Flat }
+import json { Json }
+import server/http { Created, Reply, Request, Response }
+import server/verbs { Verbs }
+import ./access { Volunteer }
+import ./digs
+import ./grid { Depth, Square }
+import ./names { Label, label_key, Name }
+import ./paging { Page, Wanted }
+import ./pieces { Description, Misfit }
+import ./state { database, Fragment, State }
+
+pub fn add_routes(edit router: http.Router<Text>) {
+  router.write("POST /digs/:dig/fragments", record)
+  router.read("GET /digs/:dig/fragments", list)
+  router.read("GET /digs/:dig/fragments/:label", show)
+}
+
+// What a volunteer sends.
+data Find is Json { species: Name, square: Square, depth_cm: Depth, seen: Flat<Description> }
+data NewFind is Json { label: Label, find: Flat<Find> }
+
+pub data FragmentView is Json {
+  label: Text,
+  species: Text,
+  square: Square,
+  depth_cm: Int,
+  seen: Flat<Description>,
+  recorded_by: Text,
+  recorded_at: Moment,
+}
+
+pub fn view(label: Str, fragment: Fragment) -> FragmentView {
+  Fragment { species, square, depth_cm, seen, recorded_by, recorded_at } = fragment
+  FragmentView { label, species, square, depth_cm, seen: Flat(seen), recorded_by, recorded_at }
+}
+
+fn record(volunteer: Volunteer, request: Request, dig: Name, new: NewFind) -> Response {
+  database.write(request, volunteer.caller, (state, tx) => {
+    digs.check_exists(state, dig)
+    check_fits(state, new.find.value)
+
+    // A fragment that was recorded twice would be taken for two animals.
+    label = label_key(new.label)
+    if state.fragments.has((dig, label)) {
+      fail error.conflict("a fragment in this dig has that label", code: "label_taken")
+    }
+
+    Find { species, square, depth_cm, seen } = new.find.value
+    fragment = Fragment {
+      species,
+      square,
+      depth_cm,
+      seen: seen.value,
+      recorded_by: tx.user_id,
+      recorded_at: tx.now,
+    }
+
+    state.fragments.insert((dig, label), fragment)
+    Created(view(label, fragment)).respond()
+  })
+}
+
+// Fails with 422 unless the species has a template, with everything that the find names.
+fn check_fits(state: State, find: Find) {
+  template = state.templates.get(find.species)
+    else fail error.new(422, "that species has no template", code: "unknown_species")
+  _ = pieces.identify(template, find.seen.value) catch misfit { fail refusal(misfit) }
+}
+
+fn refusal(misfit: Misfit) -> error.Error {
+  match misfit {
+    :bone => error.new(422, "the species' template lacks that bone", code: "unknown_bone")
+    :side => error.new(422, "a body has no such bone on that side", code: "unknown_side")
+    :zone => error.new(422, "the bone lacks one of those zones", code: "unknown_zone")
+    :stage => error.new(422, "the bone lacks that stage", code: "unknown_stage")
+  }
+}
+
+fn list(_: Volunteer, request: Request, dig: Name, wanted: Wanted) -> Page<FragmentView> {
+  database.read(request, state => {
+    digs.check_exists(state, dig)
+    rows = state.fragments.all().under(dig)
+    paging.reply(
+      rows.page(wanted.from, wanted.limit, ((_, label), fragment) => view(label, fragment))
+    )
+  })
+}
+
+fn show(_: Volunteer, dig: Name, label: Label) -> FragmentView {
+  key = label_key(label)
+  view(key, error.found(database.state().fragments.get((dig, key))))
+}
