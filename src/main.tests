@@ -216,3 +216,34 @@ test "whatever fails, an acknowledged find is kept and a retry doesn't add anoth
     expect ann.get("/digs/pit/fragments").int_at("items.size") == 3
   })
 }
+
+test "a template can be revised, but can't lose what a fragment names" with scenarios {
+  with_pit(ann => {
+    boss = log_in("boss")
+    expect record(ann, find_json("1", what: femur + `,"stage":"fused"`)).status() == 201
+    for (text, replacement, status) in [
+      (`"femur"`, `"thigh"`, 409),
+      (`"femur","left":1`, `"femur","left":0`, 409),
+      (`"head","shaft"`, `"shaft"`, 409),
+      (`"fused"`, `"closed"`, 409),
+      (`"head","shaft"`, `"neck","head"`, 200),
+      (`"tiny"`, `"small"`, 200),
+      (`"jaw"`, `"mandible"`, 200),
+      (`"adult"`, `"grown"`, 200),
+    ] {
+      expect boss.put("/templates/wolf", wolf_json.replace(text, replacement)).status() == status
+    }
+  })
+}
+
+test "when a bone is dropped just as it's recorded, only one of those succeeds" with scenarios {
+  with_pit(ann => {
+    boss = log_in("boss")
+    statuses = simulate(only: [], () => tasks.map_index(2, i => {
+      if i == 0 { return record(ann, find_json("1")).status() }
+      boss.put("/templates/wolf", wolf_json.replace("femur", "thigh")).status()
+    }))
+
+    expect statuses == [201, 409] or statuses == [422, 200]
+  })
+}

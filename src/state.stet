@@ -19,13 +19,24 @@ pub data Fragment {
   recorded_at: Moment,
 }
 
+pub data FragmentIndexes { bone: store.Index<(Text, Text)> }  // by species and bone
+
+pub FragmentIndexes is store.Indexes<(Text, Text), Fragment> {
+  fn add_keys(edit self, _key: (Text, Text), fragment: Fragment) {
+    @bone.add((fragment.species, fragment.seen.bone))
+  }
+}
+
 // Far more than most digs yield. It keeps the slowest request to a few seconds.
 const max_fragments = 500_000
 
 pub type State {
-  pub templates: store.Table<Text, Template> = store.Table(),          // by species
-  pub digs: store.Table<Text, Dig> = store.Table(),                    // by name
-  pub fragments: store.Table<(Text, Text), Fragment> = store.Table(),  // by dig and label
+  pub templates: store.Table<Text, Template> = store.Table(),  // by species
+  pub digs: store.Table<Text, Dig> = store.Table(),            // by name
+
+  // By dig and label.
+  pub fragments: store.Table<(Text, Text), Fragment, store.InMemory, FragmentIndexes> =
+    store.Table(),
 }
 
 pub State is store.Tables
@@ -34,6 +45,19 @@ pub const database = saved_state.Database<State>.new()
 
 fn State.has_template_for(self, fragment: Fragment) -> Bool {
   @templates.read(fragment.species, template => pieces.fits(template, fragment.seen)) else false
+}
+
+// Returns whether the species' fragments, which fit `current`, all fit `revised` too. Only those of
+// a bone that has changed need to be read.
+fn State.still_fit(self, species: Str, current: Template, revised: Template) -> Bool {
+  for bone in current.bones {
+    if revised.bones.has(bone) { continue }
+    for row in @fragments.all_with_key(it => it.bone, (species, bone.name)) {
+      if not pieces.fits(revised, row.value().seen) { return false }
+    }
+  }
+
+  true
 }
 
 pub State is saved_state.Stored {
@@ -47,6 +71,19 @@ pub State is saved_state.Stored {
 
     by_curator = templates.all_changes(before.templates, (_, _, _) => is_curator)
     tx.guard_rule("only a curator changes a template", by_curator)
+
+    none_stranded = templates.all_changes(
+      before.templates,
+      (species, old_template, new_template) => {
+        current = old_template else return true
+        new_template is some(revised) and after.still_fit(species, current, revised)
+      },
+    )
+    tx.guard_rule(
+      "a template keeps what its fragments name",
+      none_stranded,
+      message: "A fragment has a bone, side, zone or stage that this template lacks.",
+    )
 
     digs_kept = digs.all_changes(before.digs, (_, old_dig, _) => is_curator and old_dig is none)
     tx.guard_rule("only a curator opens a dig, and it's never removed", digs_kept)

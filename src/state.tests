@@ -47,3 +47,20 @@ test "a fragment is in a dig, and fits its template" {
   expect not may_record("pit", fragment_of("fox", "jaw"))
   expect not may_record("pit", fragment_of("wolf", "antler"))
 }
+
+fn may_revise(revise: fn(edit List<skeleton.Bone>)) -> Bool {
+  Template { ages, bones } = samples.wolf()
+  var revised = bones
+  revise(edit revised)
+  is_allowed("cy", :curator, state => state.templates.put("wolf", Template {
+    ages,
+    bones: revised,
+  }))
+}
+
+test "a template keeps what its fragments name" {
+  expect may_revise(bones => _ = bones.remove(1))
+  expect may_revise(bones => bones.reverse())
+  expect not may_revise(bones => _ = bones.remove(0))
+  expect not is_allowed("cy", :curator, state => state.templates.remove("wolf"))
+}
