@@ -1,6 +1,8 @@
 // Who may do what. A handler's first parameter is one of these callers.
+import error
 import json { Json }
 import server/http
+import server/saved_state { Tx }
 import server/verbs
 
 const volunteer_rank = 1
@@ -23,3 +25,14 @@ pub type Volunteer = verbs.HasRole<Text, volunteer_rank>
 
 // main.stet makes curators the server's staff.
 pub type Curator = http.Staff<Text>
+
+// Returns whether the member who is making this change may change a record that `author` made.
+pub fn may_change(tx: Tx, author: Str) -> Bool {
+  tx.role >= Role.curator.rank or (tx.role >= Role.volunteer.rank and tx.user_id == author)
+}
+
+pub fn check_may_change(tx: Tx, author: Str) {
+  if not may_change(tx, author) {
+    fail error.forbidden("only its author or a curator may change it", code: "not_yours")
+  }
+}

@@ -16,11 +16,18 @@ pub fn add_routes(edit router: http.Router<Text>) {
   router.write("POST /digs/:dig/fragments", record)
   router.read("GET /digs/:dig/fragments", list)
   router.read("GET /digs/:dig/fragments/:label", show)
+  router.write("PUT /digs/:dig/fragments/:label", correct)
+  router.write("DELETE /digs/:dig/fragments/:label", remove)
 }
 
 // What a volunteer sends.
 data Find is Json { species: Name, square: Square, depth_cm: Depth, seen: Flat<Description> }
 data NewFind is Json { label: Label, find: Flat<Find> }
+
+fn Find.to_fragment(self, recorded_by: Str, recorded_at: Moment) -> Fragment {
+  Find { species, square, depth_cm, seen } = self
+  Fragment { species, square, depth_cm, seen: seen.value, recorded_by, recorded_at }
+}
 
 pub data FragmentView is Json {
   label: Text,
@@ -48,18 +55,37 @@ fn record(volunteer: Volunteer, request: Request, dig: Name, new: NewFind) -> Re
       fail error.conflict("a fragment in this dig has that label", code: "label_taken")
     }
 
-    Find { species, square, depth_cm, seen } = new.find.value
-    fragment = Fragment {
-      species,
-      square,
-      depth_cm,
-      seen: seen.value,
-      recorded_by: tx.user_id,
-      recorded_at: tx.now,
-    }
-
+    fragment = new.find.value.to_fragment(tx.user_id, tx.now)
     state.fragments.insert((dig, label), fragment)
     Created(view(label, fragment)).respond()
+  })
+}
+
+fn correct(
+  volunteer: Volunteer,
+  request: Request,
+  dig: Name,
+  label: Label,
+  find: Find,
+) -> Response {
+  database.write(request, volunteer.caller, (state, tx) => {
+    key = label_key(label)
+    mistaken = error.found(state.fragments.get((dig, key)))
+    access.check_may_change(tx, mistaken.recorded_by)
+    check_fits(state, find)
+
+    corrected = find.to_fragment(mistaken.recorded_by, mistaken.recorded_at)
+    state.fragments.put((dig, key), corrected)
+    http.json_of(200, view(key, corrected))
+  })
+}
+
+fn remove(volunteer: Volunteer, request: Request, dig: Name, label: Label) -> Response {
+  database.write(request, volunteer.caller, (state, tx) => {
+    key = label_key(label)
+    access.check_may_change(tx, error.found(state.fragments.get((dig, key))).recorded_by)
+    state.fragments.remove((dig, key))
+    http.empty(204)
   })
 }
 

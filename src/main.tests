@@ -247,3 +247,22 @@ test "when a bone is dropped just as it's recorded, only one of those succeeds" 
     expect statuses == [201, 409] or statuses == [422, 200]
   })
 }
+
+test "a record is corrected or removed by its author or a curator" with scenarios {
+  with_pit(ann => {
+    (bo, boss, path) = (member("bo", :volunteer), log_in("boss"), "/digs/pit/fragments/hc-1")
+    author = record(ann, find_json("HC-1")).text_at("recorded_by")
+    moved = `{"square":"C3","depth_cm":-5,` + femur + "}"
+    expect bo.put(path, moved).status() == 403 and bo.delete(path).status() == 403
+    expect ann.put(path, moved.replace("femur", "antler")).status() == 422
+    expect ann.get(path).text_at("square") == "A1"
+
+    expect ann.put(path, moved).status() == 200 and ann.get(path).text_at("square") == "C3"
+    expect boss.put(path, moved.replace("C3", "C4")).text_at("recorded_by") == author
+    expect ann.delete(path).status() == 204
+    expect ann.get(path).status() == 404 and ann.put(path, moved).status() == 404
+
+    expect record(ann, find_json("HC-1")).status() == 201
+    expect boss.delete(path).status() == 204 and boss.delete(path).status() == 404
+  })
+}

@@ -88,6 +88,17 @@ pub State is saved_state.Stored {
     digs_kept = digs.all_changes(before.digs, (_, old_dig, _) => is_curator and old_dig is none)
     tx.guard_rule("only a curator opens a dig, and it's never removed", digs_kept)
 
+    by_author = fragments.all_old_rows(
+      before.fragments,
+      it => access.may_change(tx, it.recorded_by),
+    )
+      and fragments.all_new_values(
+        before.fragments,
+        it => it.recorded_by,
+        id => access.may_change(tx, id),
+      )
+    tx.guard_rule("only its author or a curator changes a fragment", by_author)
+
     all_fit = fragments.all_changes(before.fragments, ((dig, _), _, new) => {
       fragment = new else return true
       digs.has(dig) and after.has_template_for(fragment)

@@ -64,3 +64,17 @@ test "a template keeps what its fragments name" {
   expect not may_revise(bones => _ = bones.remove(0))
   expect not is_allowed("cy", :curator, state => state.templates.remove("wolf"))
 }
+
+test "only its author or a curator changes a fragment" {
+  for (id, role, allowed) in [
+    ("ann", Role.volunteer, true),
+    ("cy", Role.curator, true),
+    ("bo", Role.volunteer, false),
+    ("ann", Role.pending, false),
+  ] {
+    anns = fragment_of("wolf", "jaw")
+    expect is_allowed(id, role, state => state.fragments.remove(("pit", "1"))) == allowed
+    expect is_allowed(id, role, state => state.fragments.put(("pit", "1"), anns)) == allowed
+    expect is_allowed(id, role, state => state.fragments.put(("pit", "2"), anns)) == allowed
+  }
+}
