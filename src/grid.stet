@@ -40,3 +40,31 @@ pub Square is FromText {
     Square { column: try Column.of(column), row: try Row.of(row) }
   }
 }
+
+// A block of the dig: the rectangle of squares that has `from` and `to` at opposite corners,
+// between two depths. It includes all of its edges. With no `to`, it's one square.
+pub data Area {
+  from: Square,
+  to: Square? = none,
+  min_depth_cm: Depth? = none,
+  max_depth_cm: Depth? = none,
+} where are_in_order(min_depth_cm, max_depth_cm), "has a min_depth_cm that's over its max_depth_cm"
+
+// A missing depth is no limit.
+fn are_in_order(upper: Depth?, lower: Depth?) -> Bool {
+  if upper is some(top) and lower is some(bottom) { top <= bottom } else { true }
+}
+
+pub fn Area.contains(self, square: Square, depth_cm: Depth) -> Bool {
+  corner = @to else @from
+  is_between(square.column, @from.column, corner.column)
+    and is_between(square.row, @from.row, corner.row)
+    and are_in_order(@min_depth_cm, depth_cm)
+    and are_in_order(depth_cm, @max_depth_cm)
+}
+
+fn is_between(n: Int, a: Int, b: Int) -> Bool { min(a, b) <= n <= max(a, b) }
+
+pub fn covers(areas: [Area], square: Square, depth_cm: Depth) -> Bool {
+  areas.any(area => area.contains(square, depth_cm))
+}

@@ -13,6 +13,7 @@ import ./access { Role }
 import ./accounts
 import ./digs
 import ./fragments
+import ./selections
 import ./state { database }
 import ./templates
 
@@ -21,6 +22,7 @@ fn add_routes(edit router: http.Router<Text>) {
   templates.add_routes(edit router)
   digs.add_routes(edit router)
   fragments.add_routes(edit router)
+  selections.add_routes(edit router)
   router.health("/healthz", () => true)
 }
 

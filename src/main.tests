@@ -266,3 +266,50 @@ test "a record is corrected or removed by its author or a curator" with scenario
     expect boss.delete(path).status() == 204 and boss.delete(path).status() == 404
   })
 }
+
+fn select(by: TestClient, body: Str) -> Reply { by.post("/digs/pit/selections", body) }
+
+// Returns the labels of a selection's fragments.
+fn labels_in(client: TestClient, selection: Str) -> List<Text> {
+  page = client.get("/digs/pit/selections/{selection}/fragments")
+  List.filled_by(page.int_at("items.size"), i => page.text_at("items.{i}.label"))
+}
+
+test "a selection has the fragments in any of its areas, once each" with scenarios {
+  with_pit(ann => {
+    for (label, square, depth_cm) in [
+      ("1", "A1", 10),
+      ("2", "B1", 10),
+      ("3", "B1", 90),
+      ("4", "D4", 0),
+    ] {
+      expect record(ann, find_json(label, square, depth_cm)).status() == 201
+    }
+
+    expect select(ann, `{"name":"top","areas":[{"from":"A1","to":"C3","max_depth_cm":50}]}`)
+        .status()
+      == 201
+    expect select(ann, `{"name":"shaft","areas":[{"from":"B1"}]}`).status() == 201
+    expect select(ann, `{"name":"both","combines":["top","shaft","top"]}`).int_at("areas.size") == 2
+    expect labels_in(ann, "top") == ["1", "2"] and labels_in(ann, "shaft") == ["2", "3"]
+    expect labels_in(ann, "both") == ["1", "2", "3"]
+
+    expect member("bo", :volunteer).delete("/digs/pit/selections/top").status() == 403
+    expect ann.delete("/digs/pit/selections/top").status() == 204
+    expect ann.get("/digs/pit/selections/top").status() == 404
+    expect ann.get("/digs/pit/selections").int_at("items.size") == 2
+    expect labels_in(ann, "both") == ["1", "2", "3"]
+  })
+}
+
+test "a selection that makes no sense is refused" with scenarios {
+  with_pit(ann => {
+    good = `{"name":"a","areas":[{"from":"A1"}]}`
+    expect select(ann, good).status() == 201 and select(ann, good).status() == 409
+    expect ann.post("/digs/cave/selections", good).status() == 404
+    expect select(ann, `{"name":"b"}`).text_at("error") == "area_count"
+    expect select(ann, `{"name":"b","combines":["c"]}`).text_at("error") == "unknown_selection"
+    upside_down = `{"name":"b","areas":[{"from":"A1","min_depth_cm":2,"max_depth_cm":1}]}`
+    expect select(ann, upside_down).status() == 400
+  })
+}

@@ -3,7 +3,7 @@
 import server/saved_state { Tx }
 import server/store
 import ./access { Role }
-import ./grid { Depth, Square }
+import ./grid { Area, Depth, Square }
 import ./names { Name }
 import ./pieces { Description }
 import ./skeleton { Template }
@@ -27,6 +27,16 @@ pub FragmentIndexes is store.Indexes<(Text, Text), Fragment> {
   }
 }
 
+pub type Areas = List<Area> where 1 <= it.size <= 1_000
+
+pub data Selection { areas: Areas, saved_by: Text, saved_at: Moment }
+
+pub fn Selection.has(self, fragment: Fragment) -> Bool {
+  grid.covers(@areas, fragment.square, fragment.depth_cm)
+}
+
+const max_selections_per_dig = 10_000
+
 // Far more than most digs yield. It keeps the slowest request to a few seconds.
 const max_fragments = 500_000
 
@@ -37,6 +47,9 @@ pub type State {
   // By dig and label.
   pub fragments: store.Table<(Text, Text), Fragment, store.InMemory, FragmentIndexes> =
     store.Table(),
+
+  // By dig and name.
+  pub selections: store.Table<(Text, Text), Selection> = store.Table(),
 }
 
 pub State is store.Tables
@@ -66,7 +79,7 @@ pub State is saved_state.Stored {
   // This runs after every change, whichever route made it. If a rule is broken, nothing is saved.
   fn rules(before: State, after: State, edit tx: Tx) {
     // A new table won't compile until it's listed here.
-    State { templates, digs, fragments } = after
+    State { templates, digs, fragments, selections } = after
     is_curator = tx.role >= Role.curator.rank
 
     by_curator = templates.all_changes(before.templates, (_, _, _) => is_curator)
@@ -110,6 +123,24 @@ pub State is saved_state.Stored {
       "the number of fragments is limited",
       fragments.size() <= max_fragments,
       message: "The server can't hold any more fragments.",
+    )
+
+    by_saver = selections.all_old_rows(before.selections, it => access.may_change(tx, it.saved_by))
+      and selections.all_new_values(
+        before.selections,
+        it => it.saved_by,
+        id => access.may_change(tx, id),
+      )
+    tx.guard_rule("only its author or a curator changes a selection", by_saver)
+
+    has_room = selections.all_changes(before.selections, ((dig, _), _, _) => {
+      selections.count_under(dig) <= max_selections_per_dig
+    })
+
+    tx.guard_rule(
+      "the number of selections is limited",
+      has_room,
+      message: "The dig can't hold any more selections.",
     )
   }
 }

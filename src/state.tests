@@ -13,12 +13,18 @@ fn fragment_of(species: Name, bone: Name, recorded_by: Str = "ann") -> Fragment 
   }
 }
 
+fn anns_selection() -> Selection {
+  areas: Areas = [Area { from: Square { column: 1, row: 1 } }]
+  Selection { areas, saved_by: "ann", saved_at: Moment.epoch() }
+}
+
 // Returns whether the rules let this member make this edit, when Ann has recorded one wolf's femur.
 fn is_allowed(user_id: Str, role: Role, make_edit: fn(edit State)) -> Bool {
   var before = State {}
   before.templates.put("wolf", samples.wolf())
   before.digs.put("pit", Dig { opened_at: Moment.epoch() })
   before.fragments.put(("pit", "1"), fragment_of("wolf", "femur"))
+  before.selections.put(("pit", "a1"), anns_selection())
   var after = copy before, tx = saved_state.fake_tx(user_id, Moment.epoch(), role.rank)
   make_edit(edit after)
   saved_state.run_rules(before, after, edit tx)
@@ -77,4 +83,25 @@ test "only its author or a curator changes a fragment" {
     expect is_allowed(id, role, state => state.fragments.put(("pit", "1"), anns)) == allowed
     expect is_allowed(id, role, state => state.fragments.put(("pit", "2"), anns)) == allowed
   }
+}
+
+test "only its author or a curator changes a selection" {
+  expect is_allowed("ann", :volunteer, state => state.selections.remove(("pit", "a1")))
+  expect is_allowed("cy", :curator, state => state.selections.remove(("pit", "a1")))
+  expect not is_allowed("bo", :volunteer, state => state.selections.remove(("pit", "a1")))
+  expect not is_allowed(
+    "bo",
+    :volunteer,
+    state => state.selections.put(("pit", "b"), anns_selection()),
+  )
+}
+
+fn may_save_selections(count: Int) -> Bool {
+  is_allowed("ann", :volunteer, state => {
+    for i in 0..count { state.selections.put(("pit", "{i}"), anns_selection()) }
+  })
+}
+
+test "a dig has at most 10,000 selections" {
+  expect may_save_selections(9_999) and not may_save_selections(10_000)
 }
