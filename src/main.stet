@@ -11,6 +11,7 @@ import server/members
 import server/saved_state
 import ./access { Role }
 import ./accounts
+import ./counts
 import ./digs
 import ./fragments
 import ./selections
@@ -23,6 +24,7 @@ fn add_routes(edit router: http.Router<Text>) {
   digs.add_routes(edit router)
   fragments.add_routes(edit router)
   selections.add_routes(edit router)
+  counts.add_routes(edit router)
   router.health("/healthz", () => true)
 }
 

@@ -1,6 +1,6 @@
 // These tests run the real server on a simulated network, disk and clock.
 import tasks
-import server/scenarios { Reply, TestClient, anonymous, as_user }
+import server/scenarios { Reply, TestClient, anonymous, as_user, kill, start }
 import ./samples { wolf_json }
 
 fn with_server(scene: fn()) {
@@ -311,5 +311,100 @@ test "a selection that makes no sense is refused" with scenarios {
     expect select(ann, `{"name":"b","combines":["c"]}`).text_at("error") == "unknown_selection"
     upside_down = `{"name":"b","areas":[{"from":"A1","min_depth_cm":2,"max_depth_cm":1}]}`
     expect select(ann, upside_down).status() == 400
+  })
+}
+
+fn count(client: TestClient, selection: Str) -> Reply {
+  client.get("/digs/pit/selections/{selection}/count")
+}
+
+const everywhere = `{"name":"all","areas":[{"from":"A0","to":"ZZZ99999"}]}`
+
+test "a count lists the fragments that establish it, for each species" with scenarios {
+  with_pit(ann => {
+    expect log_in("boss").put("/templates/coyote", wolf_json).status() == 201
+    expect select(ann, everywhere).status() == 201
+    expect count(ann, "all").body == `{"animals":0,"fragment_count":0,"species":[]}`
+
+    for (label, what) in [
+      ("1", femur + `,"stage":"fused"`),
+      ("2", `"species":"wolf","bone":"rib"`),
+      ("3", `"species":"wolf","bone":"jaw","stage":"milk-teeth"`),
+      ("4", femur + `,"stage":"fused"`),
+      ("5", femur.replace("wolf", "coyote")),
+    ] {
+      expect record(ann, find_json(label, what: what)).status() == 201
+    }
+
+    counted = count(ann, "all")
+    expect counted.int_at("animals") == 4 and counted.int_at("fragment_count") == 5
+    expect counted.text_at("species.0.species") == "coyote"
+    expect counted.json_at("species.1")
+      == `{"species":"wolf","animals":3,"fragment_count":4,"evidence":[`
+        + `{"animals":1,"youngest":"pup","oldest":"pup","fragments":["3"]},`
+        + `{"animals":2,"youngest":"adult","oldest":"adult",`
+        + `"repeated":{"bone":"femur","zone":"head","side":"left","per_body":1},`
+        + `"fragments":["1","4"]}]}`
+
+    expect ann.get("/digs/pit/selections/all/count?species=coyote").int_at("animals") == 1
+    expect ann.get("/digs/pit/selections/all/count?species=fox").status() == 422
+    expect count(ann, "nothing").status() == 404
+  })
+}
+
+test "combined areas are recounted, and their counts aren't added" with scenarios {
+  with_pit(ann => {
+    expect record(ann, find_json("1", "A1")).status() == 201
+    expect record(ann, find_json("2", "B1", what: femur.replace("head", "knee"))).status() == 201
+    expect select(ann, `{"name":"a","areas":[{"from":"A1"}]}`).status() == 201
+    expect select(ann, `{"name":"b","areas":[{"from":"B1"}]}`).status() == 201
+    both = `{"name":"both","combines":["a","b"],"areas":[{"from":"A1","to":"B1"}]}`
+    expect select(ann, both).status() == 201
+    expect ["a", "b", "both"].map(name => count(ann, name).int_at("animals")) == [1, 1, 1]
+
+    // Nor is it the larger of them, and it takes in a find that's made after it was saved.
+    expect record(ann, find_json("3", "B1")).status() == 201
+    expect ["a", "b", "both"].map(name => count(ann, name).int_at("animals")) == [1, 1, 2]
+
+    kill()
+    start([])
+    expect count(ann, "both").int_at("animals") == 2
+  })
+}
+
+test "a count leaves out other digs, and follows each correction" with scenarios {
+  with_pit(ann => {
+    boss = log_in("boss")
+    expect boss.post("/digs", `{"name":"pit-2"}`).status() == 201
+    expect ann.post("/digs/pit-2/fragments", find_json("1")).status() == 201
+    for label in ["1", "2", "3"] { expect record(ann, find_json(label)).status() == 201 }
+
+    expect select(ann, everywhere).status() == 201 and count(ann, "all").int_at("animals") == 3
+    expect ann.delete("/digs/pit/fragments/3").status() == 204
+    expect count(ann, "all").int_at("animals") == 2
+
+    // Fragments name their zones, so they keep their meaning when a template is put in another
+    // order.
+    reordered = wolf_json.replace(`"head","shaft"`, `"shaft","head"`)
+    expect boss.put("/templates/wolf", reordered).status() == 200
+    expect count(ann, "all").text_at("species.0.evidence.0.repeated.zone") == "head"
+    two_a_side = wolf_json.replace(`"femur","left":1`, `"femur","left":2`)
+    expect boss.put("/templates/wolf", two_a_side).status() == 200
+    expect count(ann, "all").int_at("animals") == 1
+  })
+}
+
+test "a count includes every find that was acknowledged before it, while others arrive"
+    with scenarios {
+  with_pit(ann => {
+    expect select(ann, everywhere).status() == 201
+    counts = simulate(only: [], () => tasks.map_index(3, i => {
+      expect record(ann, find_json("{i}")).status() == 201
+      counted = count(ann, "all")
+      expect counted.int_at("animals") == counted.int_at("fragment_count")
+      counted.int_at("animals")
+    }))
+
+    for i, animals in counts.sorted() { expect i < animals <= 3 }
   })
 }

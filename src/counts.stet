@@ -1,0 +1,113 @@
+// The route that counts the animals in a selection. Nothing is cached: each count starts from the
+// fragments as they are at that moment.
+import error
+import json { Json }
+import server/http { Request }
+import server/verbs { Verbs }
+import ./access { Volunteer }
+import ./counting { Group }
+import ./names { Name }
+import ./pieces { Piece }
+import ./selections
+import ./skeleton { Side, Template }
+import ./state { database, Selection, State }
+
+pub fn add_routes(edit router: http.Router<Text>) {
+  router.read("GET /digs/:dig/selections/:name/count", count)
+}
+
+// No animal is of two species, so `animals` is the sum of theirs.
+data Report is Json { animals: Int, fragment_count: Int, species: List<SpeciesReport> }
+
+data SpeciesReport { species: Text, animals: Int, fragment_count: Int, evidence: List<Evidence> }
+
+// These fragments show that this many animals died at an age from `youngest` through `oldest`.
+// With no `repeated`, it's one fragment that shows one animal.
+data Evidence {
+  animals: Int,
+  youngest: Text,
+  oldest: Text,
+  repeated: Repeated?,
+  fragments: List<Text>,
+}
+
+// A zone that all of the fragments have, and how many of it one body has.
+data Repeated { bone: Text, zone: Text, side: Side?, per_body: Int }
+
+data Only is http.Query { species: Name? }
+
+fn count(_: Volunteer, request: Request, dig: Name, name: Name, only: Only) -> Report {
+  database.read(request, state => {
+    selection = selections.find(state, dig, name)
+    if only.species is some(species) and not state.templates.has(species) {
+      fail error.new(422, "that species has no template", code: "unknown_species")
+    }
+
+    var reports =
+      gather(state, dig, selection, only.species).map((species, found) => report(species, found))
+    reports.sort_by(it => it.species[..])
+    Report {
+      animals: reports.sum(it => it.animals),
+      fragment_count: reports.sum(it => it.fragment_count),
+      species: reports,
+    }
+  })
+}
+
+// One species' fragments in a selection. A piece and its label have the same position.
+data Found { template: Template, pieces: List<Piece> = [], labels: List<Text> = [] }
+
+// Visits each of the dig's fragments once, so one that's in several areas isn't counted again.
+fn gather(state: State, dig: Str, selection: Selection, only: Name?) -> Map<Text, Found> {
+  var by_species = Map<Text, Found>()
+  for row in state.fragments.all().under(dig) {
+    fragment = row.value()
+    if only is some(species) and species != fragment.species { continue }
+    if not selection.has(fragment) { continue }
+
+    edit found = by_species.get_or_insert_by(fragment.species, () => Found {
+      template: state.templates.get(fragment.species)
+        else panic("a fragment's species has a template"),
+    })
+
+    piece = pieces.identify(found.template, fragment.seen) catch _ {
+      panic("a stored fragment fits its template")
+    }
+
+    found.pieces.push(piece)
+    found.labels.push(row.key().1)
+  }
+
+  by_species
+}
+
+fn report(species: Str, found: Found) -> SpeciesReport {
+  least = counting.minimum(found.template, found.pieces)
+  SpeciesReport {
+    species,
+    animals: least.animals,
+    fragment_count: found.pieces.size,
+    evidence: least.groups.map(group => evidence(group, found)),
+  }
+}
+
+fn evidence(group: Group, found: Found) -> Evidence {
+  Evidence {
+    animals: group.animals,
+    youngest: found.template.ages[group.ages.youngest],
+    oldest: found.template.ages[group.ages.oldest],
+    repeated: repeated(group.feature, found.template),
+    fragments: counting.witnesses(group, found.pieces).map(at => found.labels[at]),
+  }
+}
+
+fn repeated(feature: counting.Feature, template: Template) -> Repeated? {
+  :part(part) = feature else return none
+  bone = template.bones[part.bone]
+  Repeated {
+    bone: bone.name,
+    zone: bone.zones[part.zone],
+    side: part.side,
+    per_body: bone.per_body(part.side),
+  }
+}
