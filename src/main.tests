@@ -1,5 +1,8 @@
 // These tests run the real server on a simulated network, disk and clock.
+import json
 import tasks
+import server/access_test { Customer }
+import server/request_search
 import server/scenarios { Reply, TestClient, anonymous, as_user, kill, start }
 import ./samples { wolf_json }
 
@@ -407,4 +410,50 @@ test "a count includes every find that was acknowledged before it, while others 
 
     for i, animals in counts.sorted() { expect i < animals <= 3 }
   })
+}
+
+// Makes a dig with a curator, a volunteer, a newcomer and some records. The next two tests find
+// each route by themselves.
+fn set_up_dig(name: Str) -> Customer {
+  curator = member("{name}-curator", :curator)
+  volunteer = member("{name}-volunteer", :volunteer)
+  newcomer = sign_up("{name}-newcomer")
+  species = name.lower_ascii()
+  what = femur.replace("wolf", species) + `,"stage":"fused"`
+  dig = "/digs/{species}"
+  expect curator.put("/templates/{species}", wolf_json).status() == 201
+  expect curator.post("/digs", json.object().put("name", species).finish()).status() == 201
+  expect volunteer.post("{dig}/fragments", find_json(name, what: what)).status() == 201
+  atlas = "\"species\":\"{species}\"," + `"bone":"atlas","side":"midline"`
+  expect volunteer.post("{dig}/fragments", find_json("{name}-2", what: atlas)).status() == 201
+  for corrected in [atlas, what] {
+    moved = `{"square":"A2","depth_cm":5,` + corrected + "}"
+    expect volunteer.put("{dig}/fragments/{name}", moved).status() == 200
+  }
+
+  expect volunteer.post("{dig}/selections", everywhere).status() == 201
+  wider = `{"name":"wider","combines":["all"],`
+    + `"areas":[{"from":"A1","to":"B2","min_depth_cm":0,"max_depth_cm":9}]}`
+  expect volunteer.post("{dig}/selections", wider).status() == 201
+  expect volunteer.get("{dig}/selections/all/count").status() == 200
+  Customer {
+    people: [curator, volunteer, newcomer],
+    refused: [
+      (newcomer, "/* except /join /login /logout /me/password /healthz"),
+      (volunteer, "PUT /templates/*"),
+      (volunteer, "POST /digs"),
+      (volunteer, "/members/*"),
+    ],
+  }
+}
+
+// Everyone works together here, so this checks the roles and not that digs are kept apart.
+test "each route refuses guests, and the roles that may not use it" with scenarios {
+  set_time_limit(5m)
+  access_test.run(with_server, set_up_dig, [:shared("/*")])
+}
+
+test "no sequence of requests breaks a rule" (seed: request_search.Seed) with scenarios {
+  set_time_limit(5m)
+  request_search.run(with_server, seed, set_up_dig)
 }
