@@ -1,0 +1,137 @@
+#!/usr/bin/env python3
+# Sends the largest inputs through the built server, kills it, and checks that the count survives.
+# It needs the program's path in PROGRAM and a free port in PORT. FRAGMENTS says how many to record.
+import http.client
+import json
+import multiprocessing
+import os
+import socket
+import subprocess
+import time
+
+PORT = int(os.environ["PORT"])
+FRAGMENTS = int(os.environ.get("FRAGMENTS", 4_800))
+MAX_FRAGMENTS = 500_000
+WRITERS = 16
+LOGIN = {"name": "boss", "password": "a long password"}
+
+
+def longest(kind, number):
+    """Returns a name of 64 bytes, which differs from the others only at its end."""
+    return f"{kind}-{number:06}".rjust(64, "x")
+
+
+AGES = [longest("age", i) for i in range(12)]
+ZONES = [longest("zone", i) for i in range(32)]
+STAGES = [
+    {"name": longest("stage", i), "youngest": AGES[i % 12], "oldest": AGES[i % 12]} for i in range(16)
+]
+BONES = [longest("bone", i) for i in range(400)]
+
+
+def template(midline):
+    bone = {"left": 1, "right": 1, "midline": midline, "zones": ZONES, "stages": STAGES}
+    return {"ages": AGES, "bones": [{"name": name, **bone} for name in BONES]}
+
+
+def find(i):
+    """Returns a whole left bone. Each 4,800 in a row are one side of an animal of each age."""
+    return {
+        "species": "beast", "square": "A1000", "depth_cm": 5, "side": "left", "zones": ZONES,
+        "bone": BONES[i % 400], "stage": STAGES[i // 400 % 12]["name"],
+    }
+
+
+class Client:
+    def __init__(self, token=""):
+        self.connection = http.client.HTTPConnection("127.0.0.1", PORT, timeout=120)
+        self.headers = {"Content-Type": "application/json"}
+        if token:
+            self.headers["Authorization"] = f"Bearer {token}"
+
+    def call(self, status, method, path, body=None):
+        self.connection.request(method, path, body and json.dumps(body).encode(), self.headers)
+        response = self.connection.getresponse()
+        text = response.read()
+        assert response.status == status, (method, path, response.status, text[:300])
+        return json.loads(text) if text else None
+
+
+def timed(token, status, method, path, body=None):
+    began = time.monotonic()
+    reply = Client(token).call(status, method, path, body)
+    print(f"{time.monotonic() - began:6.2f} s  {method} {path}", flush=True)
+    return reply
+
+
+def start():
+    settings = {**os.environ, "ADMIN_NAME": LOGIN["name"], "ADMIN_PASSWORD": LOGIN["password"]}
+    with open("server.log", "a") as log:
+        server = subprocess.Popen([os.environ["PROGRAM"]], env=settings, stdout=log, stderr=log)
+    while server.poll() is None:
+        try:
+            socket.create_connection(("127.0.0.1", PORT)).close()
+            return server
+        except ConnectionRefusedError:
+            time.sleep(0.05)
+    raise AssertionError("the server didn't start")
+
+
+def record_share(token, writer):
+    client = Client(token)
+    for i in range(writer, FRAGMENTS, WRITERS):
+        client.call(201, "POST", "/digs/pit/fragments", {"label": longest("hc", i), **find(i)})
+
+
+def check_count(token):
+    # The first bone is the commonest at each age, and every one of them is another animal.
+    expected = (FRAGMENTS + 399) // 400
+    count = timed(token, 200, "GET", "/digs/pit/selections/all/count")
+    assert (count["animals"], count["fragment_count"]) == (expected, FRAGMENTS), count["animals"]
+    assert sum(len(group["fragments"]) for group in count["species"][0]["evidence"]) == expected
+
+
+def main():
+    server = start()
+    try:
+        token = Client().call(200, "POST", "/login", LOGIN)["token"]
+        timed(token, 201, "PUT", "/templates/beast", template(midline=0))
+        assert timed(token, 200, "GET", "/templates/beast") == template(midline=0)
+        timed(token, 201, "POST", "/digs", {"name": "pit"})
+
+        # Only the last area has any fragments.
+        depths = {"min_depth_cm": -1_000_000, "max_depth_cm": 1_000_000}
+        areas = [{"from": f"A{row}", "to": f"ZZZ{row}", **depths} for row in range(1, 1_001)]
+        path = "/digs/pit/selections"
+        timed(token, 201, "POST", path, {"name": "rows", "areas": areas})
+        timed(token, 201, "POST", path, {"name": "empty", "areas": areas[:-1]})
+        timed(token, 201, "POST", path, {"name": "all", "combines": ["rows"] * 1_000})
+        timed(token, 422, "POST", path, {"name": "over", "combines": ["rows"], "areas": [{"from": "A0"}]})
+
+        began = time.monotonic()
+        with multiprocessing.Pool(WRITERS) as pool:
+            pool.starmap(record_share, [(token, writer) for writer in range(WRITERS)])
+        print(f"{time.monotonic() - began:6.2f} s  recording {FRAGMENTS} fragments", flush=True)
+        if FRAGMENTS == MAX_FRAGMENTS:
+            timed(token, 409, "POST", "/digs/pit/fragments", {"label": "one-more", **find(0)})
+
+        check_count(token)
+        assert len(timed(token, 200, "GET", "/digs/pit/fragments?limit=1000")["items"]) > 0
+        assert timed(token, 200, "GET", f"{path}/empty/fragments")["items"] == []
+
+        # Every bone changes, and then every bone loses something.
+        timed(token, 200, "PUT", "/templates/beast", template(midline=1_000))
+        timed(token, 200, "PUT", "/templates/beast", template(midline=0))
+
+        server.kill()
+        server.wait()
+        server = start()
+        check_count(token)
+        server.terminate()
+        assert server.wait(timeout=60) == 0
+    finally:
+        server.kill()
+
+
+if __name__ == "__main__":
+    main()
