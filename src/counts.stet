@@ -13,7 +13,10 @@ import ./skeleton { Side, Template }
 import ./state { database, Selection, State }
 
 pub fn add_routes(edit router: http.Router<Text>) {
-  router.read("GET /digs/:dig/selections/:name/count", count)
+  // A large dig can take seconds, and goes on behind other requests.
+  router.with(http.Options { slow: :finish }, group => {
+    group.read("GET /digs/:dig/selections/:name/count", count)
+  })
 }
 
 // No animal is of two species, so `animals` is the sum of theirs.

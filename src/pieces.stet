@@ -52,3 +52,27 @@ pub fn fits(template: Template, seen: Description) -> Bool {
   _ = identify(template, seen) catch _ { return false }
   true
 }
+
+// What a revised template takes away from one bone.
+pub data Losses { sides: List<Side>, zones: List<Name>, stages: List<Name> }
+
+pub fn losses(current: Bone, revised: Bone) -> Losses {
+  kept_stages = revised.stages.map(stage => stage.name)
+  Losses {
+    sides: Side.all.filter(side => current.per_body(side) > 0 and revised.per_body(side) == 0),
+    zones: current.zones.filter(zone => not revised.zones.has(zone)),
+    stages: current.stages.map(stage => stage.name).filter(name => not kept_stages.has(name)),
+  }
+}
+
+pub fn Losses.is_empty(self) -> Bool {
+  @sides.is_empty() and @zones.is_empty() and @stages.is_empty()
+}
+
+// Returns whether a description that fit the bone names something that it has lost. This is much
+// quicker than `fits`, which matters when every fragment of a species has to be checked.
+pub fn Losses.affect(self, seen: Description) -> Bool {
+  (seen.side is some(side) and @sides.has(side))
+    or @zones.any(zone => seen.zones.has(zone))
+    or (seen.stage is some(stage) and @stages.has(stage))
+}

@@ -21,3 +21,44 @@ test "whatever the template lacks is refused" {
   expect identify(wolf(), Description { bone: "femur", zones: ["head", "chin"] }) fails :zone
   expect identify(wolf(), Description { bone: "femur", stage: "milk-teeth" }) fails :stage
 }
+
+fn chosen(names: [Name; 2], picks: [Bool; 2]) -> List<Name> {
+  [0, 1].filter(at => picks[at]).map(at => names[at])
+}
+
+// Every bone that's made here has a midline, and the zone "z".
+fn bone_with(has_left: Bool, zones: [Bool; 2], stages: [Bool; 2]) -> Bone {
+  Bone {
+    name: "b",
+    left: Int(has_left),
+    midline: 1,
+    zones: chosen(["x", "y"], zones) + ["z"],
+    stages: chosen(["s", "t"], stages)
+      .map(name => skeleton.Stage { name, youngest: "a", oldest: "a" }),
+  }
+}
+
+test "a description is affected by a bone's losses just when it no longer fits" (
+  has_left: Bool,
+  zones: [Bool; 2],
+  stages: [Bool; 2],
+  seen_zones: [Bool; 2],
+) {
+  current = bone_with(true, [true, true], [true, true])
+  revised = bone_with(has_left, zones, stages)
+  lost = losses(current, revised)
+  for side in ["left", "midline", "?"] {
+    for stage in [some(Name("s")), some(Name("t")), none] {
+      seen = Description {
+        bone: "b",
+        side: Side.from_name(side),
+        zones: chosen(["x", "y"], seen_zones),
+        stage,
+      }
+
+      expect lost.affect(seen) != fits(Template { ages: ["a"], bones: [revised] }, seen)
+    }
+  }
+
+  expect lost.is_empty() == (current == revised)
+}

@@ -14,10 +14,14 @@ import ./state { Areas, database, Selection, State }
 pub fn add_routes(edit router: http.Router<Text>) {
   router.read("GET /digs/:dig/selections", list)
   router.read("GET /digs/:dig/selections/:name", show)
-  router.read("GET /digs/:dig/selections/:name/fragments", list_fragments)
   router.write("DELETE /digs/:dig/selections/:name", remove)
   router.with(http.Options { max_body: 256 << 10 }, group => {
     group.write("POST /digs/:dig/selections", save)
+  })
+
+  // One page may pass over all of a dig's fragments.
+  router.with(http.Options { slow: :finish }, group => {
+    group.read("GET /digs/:dig/selections/:name/fragments", list_fragments)
   })
 }
 

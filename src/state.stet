@@ -61,13 +61,17 @@ fn State.has_template_for(self, fragment: Fragment) -> Bool {
 }
 
 // Returns whether the species' fragments, which fit `current`, all fit `revised` too. Only those of
-// a bone that has changed need to be read.
+// a bone that has lost something need to be read.
 fn State.still_fit(self, species: Str, current: Template, revised: Template) -> Bool {
   for bone in current.bones {
-    if revised.bones.has(bone) { continue }
-    for row in @fragments.all_with_key(it => it.bone, (species, bone.name)) {
-      if not pieces.fits(revised, row.value().seen) { return false }
+    rows = @fragments.all_with_key(it => it.bone, (species, bone.name))
+    kept = revised.bones.first_where(it => it.name == bone.name) else {
+      if rows.count() > 0 { return false }
+      continue
     }
+
+    lost = pieces.losses(bone, kept)
+    if not lost.is_empty() and rows.any(row => lost.affect(row.value().seen)) { return false }
   }
 
   true

@@ -110,7 +110,13 @@ def main():
 
         began = time.monotonic()
         with multiprocessing.Pool(WRITERS) as pool:
-            pool.starmap(record_share, [(token, writer) for writer in range(WRITERS)])
+            writing = pool.starmap_async(record_share, [(token, writer) for writer in range(WRITERS)])
+            counts = []
+            while not writing.ready():
+                counts.append(Client(token).call(200, "GET", f"{path}/all/count")["animals"])
+                writing.wait(FRAGMENTS / 20_000)
+            writing.get()
+            assert counts == sorted(counts), "a find lowered the count"
         print(f"{time.monotonic() - began:6.2f} s  recording {FRAGMENTS} fragments", flush=True)
         if FRAGMENTS == MAX_FRAGMENTS:
             timed(token, 409, "POST", "/digs/pit/fragments", {"label": "one-more", **find(0)})
