@@ -1,0 +1,109 @@
+// What a count means, and the proofs that it keeps the spec's rules. None of this runs, and it
+// shares no function with the code that it judges.
+part of counting
+
+// Returns how many of a part one body has.
+spec fn in_one_body(template: Template, part: Part) -> Int {
+  claim result >= 0
+
+  bone = template.bones.get(part.bone) else return 0
+  match part.side {
+    some(:left) => bone.left
+    some(:right) => bone.right
+    some(:midline) => bone.midline
+    none => bone.left + bone.right + bone.midline
+  }
+}
+
+spec fn shows(piece: Piece, feature: Feature) -> Bool {
+  match feature {
+    :any_bone => true
+    :part(part) => piece.bone == part.bone
+      and piece.zones[part.zone]
+      and (part.side is none or part.side == piece.side)
+  }
+}
+
+spec fn is_inside(inner: Span, outer: Span) -> Bool {
+  inner.youngest >= outer.youngest and inner.oldest <= outer.oldest
+}
+
+spec fn showing(pieces: [Piece], feature: Feature, ages: Span) -> Int {
+  pieces.count(piece => shows(piece, feature) and is_inside(piece.ages, ages))
+}
+
+// Returns whether this many pieces that share a feature need at least this many animals, because
+// one fewer wouldn't have room for them.
+spec fn takes(template: Template, feature: Feature, found: Int, animals: Int) -> Bool {
+  animals <= 0 or match feature {
+    :any_bone => animals == 1 and found >= 1
+    :part(part) =>
+      in_one_body(template, part) > 0 and (animals - 1) * in_one_body(template, part) < found
+  }
+}
+
+// Returns whether the pieces bear out every group, and the groups' ages are in order, apart, and
+// among the first `age_count`.
+spec fn is_argument(template: Template, pieces: [Piece], groups: [Group], age_count: Int) -> Bool {
+  last = groups.last() else return true
+  last.ages.oldest < age_count
+    and takes(template, last.feature, showing(pieces, last.feature, last.ages), last.animals)
+    and is_argument(template, pieces, groups[..groups.size - 1], last.ages.youngest)
+}
+
+spec fn total(groups: [Group]) -> Int { groups.sum(group => group.animals) }
+
+// Returns whether the count's groups establish it, and no other groups would establish more.
+spec fn is_best(template: Template, pieces: [Piece], count: Count, age_count: Int) -> Bool {
+  is_argument(template, pieces, count.groups, age_count)
+    and count.animals == total(count.groups)
+    and every other: [Group] {
+      if is_argument(template, pieces, other, age_count) { total(other) <= count.animals }
+    }
+}
+
+spec fn tallied(by_ages: Tally, ages: Span) -> Int {
+  by_ages.entry_list().sum(entry => if is_inside(entry.key, ages) { entry.value } else { 0 })
+}
+
+spec fn tallied_for(tallies: Map<Feature, Tally>, feature: Feature, ages: Span) -> Int {
+  if tallies.get(feature) is some(by_ages) { tallied(by_ages, ages) } else { 0 }
+}
+
+// Returns whether no feature takes more than `most` animals within these ages.
+spec fn beats_all(template: Template, pieces: [Piece], ages: Span, most: Int) -> Bool {
+  every feature: Feature, animals: Int {
+    if takes(template, feature, showing(pieces, feature, ages), animals) { animals <= most }
+  }
+}
+
+// The step of `minimum`. An argument either leaves out the age `oldest`, or its last group ends
+// there, and the rest of it is an argument about younger ages.
+proof fn ends_somewhere(
+  template: Template,
+  pieces: [Piece],
+  best: [Count],
+  oldest: Age,
+  most: Int,
+  other: [Group],
+) {
+  require best.size == oldest + 1, most >= best[oldest].animals
+  require every n, count in best { is_best(template, pieces, count, n) }
+  require every youngest in 0..oldest + 1 {
+    beats_all(template, pieces, Span { youngest, oldest }, most - best[youngest].animals)
+  }
+
+  claim if is_argument(template, pieces, other, oldest + 1) { total(other) <= most }
+
+  if is_argument(template, pieces, other, oldest + 1) and other.last() is some(last) {
+    if last.ages.oldest < oldest {
+      prove is_argument(template, pieces, other, oldest)
+      prove is_best(template, pieces, best[oldest], oldest)
+    } else {
+      younger = best[last.ages.youngest]
+      prove is_best(template, pieces, younger, last.ages.youngest)
+      prove total(other[..other.size - 1]) <= younger.animals
+      prove beats_all(template, pieces, last.ages, most - younger.animals)
+    }
+  }
+}
