@@ -3,7 +3,7 @@
 // Take the pieces whose animals must have died within some span of ages. If 3 of them have the head
 // of a left femur, and a body has 1, then at least 3 animals died within that span. Spans that
 // don't overlap can't share an animal, so their numbers add up. The count is the best such sum.
-part counting_rules
+part counting_rules, counting_harms
 
 import ./pieces { Age, Piece, Span }
 import ./skeleton { max_zones, Side, Template }

@@ -1,5 +1,5 @@
-// What a count means, and the proofs that it keeps the spec's rules. None of this runs, and it
-// shares no function with the code that it judges.
+// What a count means, for the claims in counting.stet. None of this runs, and it shares no function
+// with the code that it judges.
 part of counting
 
 // Returns how many of a part one body has.
