@@ -27,14 +27,54 @@ pub type Misfit = bone | side | zone | stage
 
 // Fails if the template lacks something that the description names.
 pub fn identify(template: Template, seen: Description) -> Piece {
+  claim succeeds
+    == (template.bones.first_where(it => it.name == seen.bone) is some(named)
+      and has_all_of(named, seen))
+  claim if succeeds { is_faithful(template, seen, result) }
+
   at = template.bones.find_where(bone => bone.name == seen.bone) else fail Misfit.bone
   bone = template.bones[at]
   if bone.per_body(seen.side) == 0 { fail Misfit.side }
 
   var zones = [false; max_zones]
-  for name in seen.zones { zones[bone.zones.find(name) else fail Misfit.zone] = true }
+  for done, name in seen.zones {
+    invariant every it in seen.zones[..done] { bone.zones.has(it) }
+    invariant every zone in 0..max_zones {
+      zones[zone] == seen.zones[..done].any(it => bone.zones.find(it) == zone)
+    }
+
+    zones[bone.zones.find(name) else fail Misfit.zone] = true
+  }
 
   Piece { bone: at, side: seen.side, zones, ages: ages_at(template, bone, seen.stage) }
+}
+
+// Returns whether a body has this bone on the side that was seen, with those zones and that stage.
+spec fn has_all_of(bone: Bone, seen: Description) -> Bool {
+  (seen.side != :left or bone.left > 0)
+    and (seen.side != :right or bone.right > 0)
+    and (seen.side != :midline or bone.midline > 0)
+    and (every zone in seen.zones { bone.zones.has(zone) })
+    and (seen.stage is none or any stage in bone.stages { seen.stage == stage.name })
+}
+
+// Returns whether the piece says just what the description does.
+spec fn is_faithful(template: Template, seen: Description, piece: Piece) -> Bool {
+  bone = template.bones.get(piece.bone) else return false
+  bone.name == seen.bone
+    and piece.side == seen.side
+    and (every zone in 0..max_zones {
+      piece.zones[zone] == seen.zones.any(it => bone.zones.find(it) == zone)
+    })
+    and if seen.stage is some(name) {
+      any stage in bone.stages {
+        stage.name == name
+          and template.ages.get(piece.ages.youngest) == stage.youngest
+          and template.ages.get(piece.ages.oldest) == stage.oldest
+      }
+    } else {
+      piece.ages.youngest == 0 and piece.ages.oldest == template.ages.size - 1
+    }
 }
 
 // With no stage to go by, the animal could have been any age.
