@@ -22,3 +22,24 @@
    template has been changed.
 6. Only curators change templates, and a volunteer can't change anyone else's record.
 7. A find that was acknowledged is never lost, and one label is never recorded twice in a dig.
+
+## Other rules
+- A name has 1 to 64 lower-case letters, digits and hyphens. A path with any other name gets 404.
+- A label has 1 to 64 letters, digits, hyphens and dots, and doesn't start with a dot. It's kept in
+  upper case, so "hc-1" is "HC-1".
+- A square is a column from A to ZZZ and a row from 0 to 99999. "b07" is "B7", and AA follows Z.
+- A depth is whole centimeters below the dig's datum, within 10 km, and is negative above it.
+- An area includes its edges and both of its depths. With no `to` it's one square, and a depth that's
+  left out is no limit.
+- A selection can't be edited. One that combines others copies their areas, and outlasts them.
+- A fragment with no zones still shows one animal, and its stage still counts.
+- Where different evidence gives the same count, the reply shows one, and a later find may change which.
+- A template is replaced whole, and the last one sent wins. It gets 409 if it lacks something that a
+  fragment names. Templates are shared by all digs, and neither a template nor a dig can be removed.
+- A corrected fragment keeps its label, its author and the time that it was first recorded.
+- An account can't be deleted. Making it `pending` takes away its access, and its records stay.
+- A template has up to 12 ages and 400 bones. A bone has 1 to 32 zones, up to 16 stages, and up to
+  1,000 on a side.
+- A selection has 1 to 1,000 areas, a dig up to 10,000 selections, and a server up to 500,000
+  fragments. A page has 100 items, or up to 1,000 with `limit`.
+- Signing up, logging in and changing a password give `role` as a rank, from 0 (pending) to 3 (admin).
