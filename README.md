@@ -92,10 +92,10 @@ Proved, for one species' fragments, whenever the count returns:
   and stage, and the count is given those same facts.
 
 Checked on every change, before it's saved: that each fragment fits its template, that a revised
-template still fits its fragments, and who may change what.
+template has every name that's on record as in use, and who may change what.
 
 Only tested: finding a selection's fragments, once each; turning a count into the reply, with its
-labels and its total over species; the roles on each route; simultaneous requests; and that an
-acknowledged find survives crashes and disk faults. The count is also compared with a model that tries
-every way of rebuilding bodies. test/largest.py sends the largest bodies to the built server, and
-slow/full-dig.sh fills it to its limit.
+labels and its total over species; keeping the record of names in use; the roles on each route;
+simultaneous requests; and that an acknowledged find survives crashes and disk faults. The count is
+also compared with a model that tries every way of rebuilding bodies. test/largest.py sends the largest
+requests to the built server, and slow/full-dig.sh fills it to its limit.

@@ -239,6 +239,25 @@ test "a template can be revised, but can't lose what a fragment names" with scen
   })
 }
 
+test "a template can lose a zone once the last fragment with it is corrected or removed"
+    with scenarios {
+  with_pit(ann => {
+    (boss, headless) = (log_in("boss"), wolf_json.replace(`"head","shaft"`, `"shaft"`))
+    for label in ["1", "2"] { expect record(ann, find_json(label)).status() == 201 }
+
+    expect ann.delete("/digs/pit/fragments/1").status() == 204
+    kill()
+    start([])
+    expect boss.put("/templates/wolf", headless).status() == 409
+    expect boss.put("/templates/fox", headless).status() == 201
+
+    knee = `{"square":"A1","depth_cm":0,` + femur.replace("head", "knee") + "}"
+    expect ann.put("/digs/pit/fragments/2", knee).status() == 200
+    expect boss.put("/templates/wolf", headless).status() == 200
+    expect boss.put("/templates/wolf", wolf_json.replace("knee", "end")).status() == 409
+  })
+}
+
 test "when a bone is dropped just as it's recorded, only one of those succeeds" with scenarios {
   with_pit(ann => {
     boss = log_in("boss")

@@ -93,26 +93,28 @@ pub fn fits(template: Template, seen: Description) -> Bool {
   true
 }
 
-// What a revised template takes away from one bone.
-pub data Losses { sides: List<Side>, zones: List<Name>, stages: List<Name> }
+// One thing that a description can name: a bone, or one of its sides, zones or stages. `name` is
+// "" for the bone itself. These are stored as keys, so `kind` is a text and not a case.
+pub data Term { bone: Text, kind: Text, name: Text }
+pub Term is Ordered
 
-pub fn losses(current: Bone, revised: Bone) -> Losses {
-  kept_stages = revised.stages.map(stage => stage.name)
-  Losses {
-    sides: Side.all.filter(side => current.per_body(side) > 0 and revised.per_body(side) == 0),
-    zones: current.zones.filter(zone => not revised.zones.has(zone)),
-    stages: current.stages.map(stage => stage.name).filter(name => not kept_stages.has(name)),
-  }
+fn terms(bone: Str, sides: [Side], zones: [Name], stages: [Name]) -> List<Term> {
+  [Term { bone, kind: "bone", name: "" }]
+    + sides.map(side => Term { bone, kind: "side", name: side.name })
+    + zones.map(name => Term { bone, kind: "zone", name })
+    + stages.map(name => Term { bone, kind: "stage", name })
 }
 
-pub fn Losses.is_empty(self) -> Bool {
-  @sides.is_empty() and @zones.is_empty() and @stages.is_empty()
+// A description fits a template just when all of its terms are among the template's.
+pub fn terms_used(seen: Description) -> List<Term> {
+  sides = Side.all.filter(side => seen.side == side)
+  stages: List<Name> = if seen.stage is some(stage) { [stage] } else { [] }
+  terms(seen.bone, sides, seen.zones, stages)
 }
 
-// Returns whether a description that fit the bone names something that it has lost. This is much
-// quicker than `fits`, which matters when every fragment of a species has to be checked.
-pub fn Losses.affect(self, seen: Description) -> Bool {
-  (seen.side is some(side) and @sides.has(side))
-    or @zones.any(zone => seen.zones.has(zone))
-    or (seen.stage is some(stage) and @stages.has(stage))
+pub fn terms_offered(template: Template) -> Set<Term> {
+  Set.of(template.bones.flat_map(bone => {
+    sides = Side.all.filter(side => bone.per_body(side) > 0)
+    terms(bone.name, sides, bone.zones, bone.stages.map(stage => stage.name))
+  }))
 }

@@ -38,15 +38,14 @@ fn bone_with(has_left: Bool, zones: [Bool; 2], stages: [Bool; 2]) -> Bone {
   }
 }
 
-test "a description is affected by a bone's losses just when it no longer fits" (
+test "a description fits just when the template has all of its terms" (
   has_left: Bool,
   zones: [Bool; 2],
   stages: [Bool; 2],
   seen_zones: [Bool; 2],
 ) {
-  current = bone_with(true, [true, true], [true, true])
-  revised = bone_with(has_left, zones, stages)
-  lost = losses(current, revised)
+  template = Template { ages: ["a"], bones: [bone_with(has_left, zones, stages)] }
+  offered = terms_offered(template)
   for side in ["left", "midline", "?"] {
     for stage in [some(Name("s")), some(Name("t")), none] {
       seen = Description {
@@ -56,9 +55,9 @@ test "a description is affected by a bone's losses just when it no longer fits" 
         stage,
       }
 
-      expect lost.affect(seen) != fits(Template { ages: ["a"], bones: [revised] }, seen)
+      expect terms_used(seen).all(term => offered.has(term)) == fits(template, seen)
     }
   }
 
-  expect lost.is_empty() == (current == revised)
+  expect not terms_used(Description { bone: "other" }).all(term => offered.has(term))
 }

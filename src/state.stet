@@ -5,7 +5,7 @@ import server/store
 import ./access { Role }
 import ./grid { Area, Depth, Square }
 import ./names { Name }
-import ./pieces { Description }
+import ./pieces { Description, Term }
 import ./skeleton { Template }
 
 pub data Dig { opened_at: Moment }
@@ -17,14 +17,6 @@ pub data Fragment {
   seen: Description,
   recorded_by: Text,
   recorded_at: Moment,
-}
-
-pub data FragmentIndexes { bone: store.Index<(Text, Text)> }  // by species and bone
-
-pub FragmentIndexes is store.Indexes<(Text, Text), Fragment> {
-  fn add_keys(edit self, _key: (Text, Text), fragment: Fragment) {
-    @bone.add((fragment.species, fragment.seen.bone))
-  }
 }
 
 pub type Areas = List<Area> where 1 <= it.size <= 1_000
@@ -45,8 +37,11 @@ pub type State {
   pub digs: store.Table<Text, Dig> = store.Table(),            // by name
 
   // By dig and label.
-  pub fragments: store.Table<(Text, Text), Fragment, store.InMemory, FragmentIndexes> =
-    store.Table(),
+  pub fragments: store.Table<(Text, Text), Fragment> = store.Table(),
+
+  // How many fragments of a species name each term, if any do. A revised template is checked
+  // against this, since a change hasn't time to read every fragment.
+  uses: store.Table<(Text, Term), Int> = store.Table(),
 
   // By dig and name.
   pub selections: store.Table<(Text, Text), Selection> = store.Table(),
@@ -60,42 +55,47 @@ fn State.has_template_for(self, fragment: Fragment) -> Bool {
   @templates.read(fragment.species, template => pieces.fits(template, fragment.seen)) else false
 }
 
-// Returns whether the species' fragments, which fit `current`, all fit `revised` too. Only those of
-// a bone that has lost something need to be read.
-fn State.still_fit(self, species: Str, current: Template, revised: Template) -> Bool {
-  for bone in current.bones {
-    rows = @fragments.all_with_key(it => it.bone, (species, bone.name))
-    kept = revised.bones.first_where(it => it.name == bone.name) else {
-      if rows.count() > 0 { return false }
-      continue
-    }
+fn State.all_fit(self, species: Str, template: Template) -> Bool {
+  offered = pieces.terms_offered(template)
+  @uses.all().under(species).all(row => offered.has(row.key().1))
+}
 
-    lost = pieces.losses(bone, kept)
-    if not lost.is_empty() and rows.any(row => lost.affect(row.value().seen)) { return false }
+fn State.count_uses(edit self, fragment: Fragment, step: Int) {
+  for term in pieces.terms_used(fragment.seen) {
+    key: (Text, Term) = (fragment.species, term)
+    count = (@uses.get(key) else 0) + step
+    if count == 0 { @uses.remove(key) } else { @uses.put(key, count) }
   }
-
-  true
 }
 
 pub State is saved_state.Stored {
   keeps_members = true
 
+  // This keeps `uses` up to date, whichever route changed a fragment.
+  fn add_to_change(before: State, edit after: State, edit _tx: Tx) {
+    var steps = List<(Fragment, Int)>()
+    _ = after.fragments.all_changes(before.fragments, (_, removed, added) => {
+      if removed is some(fragment) { steps.push((fragment, -1)) }
+      if added is some(fragment) { steps.push((fragment, 1)) }
+      true
+    })
+
+    for (fragment, step) in steps { after.count_uses(fragment, step) }
+  }
+
   // This runs after every change, whichever route made it. If a rule is broken, nothing is saved.
   fn rules(before: State, after: State, edit tx: Tx) {
     // A new table won't compile until it's listed here.
-    State { templates, digs, fragments, selections } = after
+    State { templates, digs, fragments, uses: _, selections } = after
     is_curator = tx.role >= Role.curator.rank
 
     by_curator = templates.all_changes(before.templates, (_, _, _) => is_curator)
     tx.guard_rule("only a curator changes a template", by_curator)
 
-    none_stranded = templates.all_changes(
-      before.templates,
-      (species, old_template, new_template) => {
-        current = old_template else return true
-        new_template is some(revised) and after.still_fit(species, current, revised)
-      },
-    )
+    none_stranded = templates.all_changes(before.templates, (species, _, new) => {
+      new is some(template) and after.all_fit(species, template)
+    })
+
     tx.guard_rule(
       "a template keeps what its fragments name",
       none_stranded,

@@ -24,6 +24,7 @@ fn is_allowed(user_id: Str, role: Role, make_edit: fn(edit State)) -> Bool {
   before.templates.put("wolf", samples.wolf())
   before.digs.put("pit", Dig { opened_at: Moment.epoch() })
   before.fragments.put(("pit", "1"), fragment_of("wolf", "femur"))
+  before.count_uses(fragment_of("wolf", "femur"), 1)
   before.selections.put(("pit", "a1"), anns_selection())
   var after = copy before, tx = saved_state.fake_tx(user_id, Moment.epoch(), role.rank)
   make_edit(edit after)
