@@ -99,3 +99,6 @@ labels and its total over species; keeping the record of names in use; the roles
 simultaneous requests; and that an acknowledged find survives crashes and disk faults. The count is
 also compared with a model that tries every way of rebuilding bodies. test/largest.py sends the largest
 requests to the built server, and slow/full-dig.sh fills it to its limit.
+
+Full, with 500,000 of the largest fragments in one selection of 1,000 areas, it took 1.7 GB of memory,
+and a count took 3.5 s.
