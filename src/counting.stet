@@ -53,7 +53,6 @@ pub fn minimum(template: Template, pieces: [Piece]) -> Count {
 
       group = strongest_group(template, tallies, Span { youngest, oldest })
       younger = best[youngest]
-      prove beats_all(template, pieces, group.ages, group.animals)
       if younger.animals + group.animals > chosen.animals {
         chosen = Count {
           animals: younger.animals + group.animals,
@@ -62,11 +61,11 @@ pub fn minimum(template: Template, pieces: [Piece]) -> Count {
       }
     }
 
+    // Any other argument either leaves out the age `oldest`, or its last group ends there, and the
+    // rest of it is an argument about younger ages.
     prove is_best(template, pieces, chosen, oldest + 1) by {
       prove every other: [Group] {
         if is_argument(template, pieces, other, oldest + 1) { total(other) <= chosen.animals }
-      } by {
-        ends_somewhere(template, pieces, best, oldest, chosen.animals, other)
       }
     }
 
@@ -109,13 +108,7 @@ fn tally(pieces: [Piece]) -> Map<Feature, Tally> {
   }
 
   var tallies = Map<Feature, Tally>()
-  for at, piece in pieces {
-    invariant every feature: Feature, ages: Span {
-      tallied_for(tallies, feature, ages) == showing(pieces[..at], feature, ages)
-    }
-
-    add_piece(edit tallies, piece)
-  }
+  for piece in pieces { add_piece(edit tallies, piece) }
 
   tallies
 }

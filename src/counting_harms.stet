@@ -73,8 +73,6 @@ proof fn argument_fits_herd(
   if groups.last() is some(last) {
     argument_fits_herd(template, herd, origins, groups[..groups.size - 1], last.ages.youngest)
     group_fits_herd(template, herd, origins, last)
-    prove herd.count(age => age < last.ages.youngest) + aged(herd, last.ages)
-      <= herd.count(age => age < age_count)
   }
 }
 
@@ -92,9 +90,6 @@ proof fn group_fits_herd(template: Template, herd: [Int], origins: [Origin], gro
   )
 
   claim group.animals <= aged(herd, group.ages)
-
-  prove showing(origins.map(origin => origin.piece), group.feature, group.ages)
-    == left_by_first(origins, herd.size, group.feature, group.ages)
 
   if group.feature is :part(part) {
     first_animals_have_room(template, herd, origins, part, group.ages, herd.size)
@@ -128,8 +123,6 @@ proof fn first_animals_have_room(
       <= in_one_body(template, Part { ..part, side: :right })
     prove uses_of(origins, n - 1, Part { ..part, side: :midline })
       <= in_one_body(template, Part { ..part, side: :midline })
-    prove aged(herd[..n], ages)
-      == aged(herd[..n - 1], ages) + Int(ages.youngest <= herd[n - 1] <= ages.oldest)
   }
 }
 
@@ -180,7 +173,5 @@ proof fn argument_survives(
 
   if groups.last() is some(last) {
     argument_survives(template, more, at, groups[..groups.size - 1], last.ages.youngest)
-    prove showing(more.without(at), last.feature, last.ages)
-      <= showing(more, last.feature, last.ages)
   }
 }

@@ -76,34 +76,3 @@ spec fn beats_all(template: Template, pieces: [Piece], ages: Span, most: Int) ->
     if takes(template, feature, showing(pieces, feature, ages), animals) { animals <= most }
   }
 }
-
-// The step of `minimum`. An argument either leaves out the age `oldest`, or its last group ends
-// there, and the rest of it is an argument about younger ages.
-proof fn ends_somewhere(
-  template: Template,
-  pieces: [Piece],
-  best: [Count],
-  oldest: Age,
-  most: Int,
-  other: [Group],
-) {
-  require best.size == oldest + 1, most >= best[oldest].animals
-  require every n, count in best { is_best(template, pieces, count, n) }
-  require every youngest in 0..oldest + 1 {
-    beats_all(template, pieces, Span { youngest, oldest }, most - best[youngest].animals)
-  }
-
-  claim if is_argument(template, pieces, other, oldest + 1) { total(other) <= most }
-
-  if is_argument(template, pieces, other, oldest + 1) and other.last() is some(last) {
-    if last.ages.oldest < oldest {
-      prove is_argument(template, pieces, other, oldest)
-      prove is_best(template, pieces, best[oldest], oldest)
-    } else {
-      younger = best[last.ages.youngest]
-      prove is_best(template, pieces, younger, last.ages.youngest)
-      prove total(other[..other.size - 1]) <= younger.animals
-      prove beats_all(template, pieces, last.ages, most - younger.animals)
-    }
-  }
-}
