@@ -56,6 +56,8 @@ fn are_in_order(upper: Depth?, lower: Depth?) -> Bool {
 }
 
 pub fn Area.contains(self, square: Square, depth_cm: Depth) -> Bool {
+  claim result == lies_in(self, square, depth_cm)
+
   corner = @to else @from
   is_between(square.column, @from.column, corner.column)
     and is_between(square.row, @from.row, corner.row)
@@ -66,5 +68,23 @@ pub fn Area.contains(self, square: Square, depth_cm: Depth) -> Bool {
 fn is_between(n: Int, a: Int, b: Int) -> Bool { min(a, b) <= n <= max(a, b) }
 
 pub fn covers(areas: [Area], square: Square, depth_cm: Depth) -> Bool {
+  claim result == lies_in_any(areas, square, depth_cm)
+
   areas.any(area => area.contains(square, depth_cm))
+}
+
+// A place is in an area unless it's above it, below it, or to one side of both of its corners.
+spec fn lies_in(area: Area, square: Square, depth_cm: Int) -> Bool {
+  if area.min_depth_cm is some(top) and depth_cm < top { return false }
+  if area.max_depth_cm is some(bottom) and depth_cm > bottom { return false }
+
+  to = area.to else return square == area.from
+  not is_past_both(square.column, area.from.column, to.column)
+    and not is_past_both(square.row, area.from.row, to.row)
+}
+
+spec fn is_past_both(n: Int, a: Int, b: Int) -> Bool { (n < a and n < b) or (n > a and n > b) }
+
+pub spec fn lies_in_any(areas: [Area], square: Square, depth_cm: Int) -> Bool {
+  any area in areas { lies_in(area, square, depth_cm) }
 }

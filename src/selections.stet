@@ -6,7 +6,7 @@ import server/verbs { Verbs }
 import ./access { Volunteer }
 import ./digs
 import ./fragments { FragmentView }
-import ./grid { Area }
+import ./grid { Area, Depth, lies_in_any, Square }
 import ./names { Name }
 import ./paging { Page, Wanted }
 import ./state { Areas, database, Selection, State }
@@ -61,8 +61,29 @@ fn save(volunteer: Volunteer, request: Request, dig: Name, new: NewSelection) ->
 }
 
 fn areas_of(state: State, dig: Str, new: NewSelection) -> Areas {
+  // It takes in every place of its parts, and no other.
+  claim if succeeds {
+    every square: Square, depth_cm: Depth {
+      lies_in_any(result, square, depth_cm)
+        == (lies_in_any(new.areas, square, depth_cm) or any name in new.combines {
+          lies_in_any(saved_areas(state, dig, name), square, depth_cm)
+        })
+    }
+  }
+
+  // A part that's missing is never passed over.
+  claim if succeeds {
+    every name in new.combines { state.selections.row((dig, name)) is not none }
+  }
+
   var areas = Set.of(new.areas)
-  for name in new.combines {
+  for done, name in new.combines {
+    invariant every area: Area {
+      areas.has(area)
+        == (new.areas.has(area)
+          or any it in new.combines[..done] { saved_areas(state, dig, it).has(area) })
+    }
+
     other = state.selections.get((dig, name)) else fail error.new(
       422,
       "a selection to combine isn't in this dig",
@@ -73,6 +94,10 @@ fn areas_of(state: State, dig: Str, new: NewSelection) -> Areas {
 
   Areas.of(areas.keys())
     else fail error.new(422, "a selection has 1 to 1,000 areas", code: "area_count")
+}
+
+spec fn saved_areas(state: State, dig: Str, name: Str) -> [Area] {
+  if state.selections.row((dig, name)) is some(selection) { selection.areas } else { [] }
 }
 
 fn list(_: Volunteer, request: Request, dig: Name, wanted: Wanted) -> Page<SelectionView> {

@@ -24,6 +24,8 @@ pub type Areas = List<Area> where 1 <= it.size <= 1_000
 pub data Selection { areas: Areas, saved_by: Text, saved_at: Moment }
 
 pub fn Selection.has(self, fragment: Fragment) -> Bool {
+  claim result == grid.lies_in_any(@areas, fragment.square, fragment.depth_cm)
+
   grid.covers(@areas, fragment.square, fragment.depth_cm)
 }
 
