@@ -28,6 +28,11 @@ pub type Curator = http.Staff<Text>
 
 // Returns whether the member who is making this change may change a record that `author` made.
 pub fn may_change(tx: Tx, author: Str) -> Bool {
+  // The routes and the rules both call this, so only these claims would notice a mistake in it.
+  claim if tx.role == Role.pending.rank { not result }
+  claim if tx.role == Role.volunteer.rank { result == (tx.user_id == author) }
+  claim if tx.role == Role.curator.rank or tx.role == Role.admin.rank { result }
+
   tx.role >= Role.curator.rank or (tx.role >= Role.volunteer.rank and tx.user_id == author)
 }
 
@@ -35,4 +40,9 @@ pub fn check_may_change(tx: Tx, author: Str) {
   if not may_change(tx, author) {
     fail error.forbidden("only its author or a curator may change it", code: "not_yours")
   }
+}
+
+// A proof of the rules can't see which callers a route admits, so a change tests the role again.
+pub fn check_role(tx: Tx, least: Role) {
+  if tx.role < least.rank { fail error.forbidden() }
 }

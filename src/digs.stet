@@ -32,6 +32,7 @@ data NewDig is Json { name: Name }
 
 fn open(caller: Curator, request: Request, new: NewDig) -> Response {
   database.write(request, caller, (state, tx) => {
+    access.check_role(tx, :curator)
     if state.digs.has(new.name) {
       fail error.conflict("a dig has that name", code: "name_taken")
     }

@@ -46,6 +46,7 @@ pub fn view(label: Str, fragment: Fragment) -> FragmentView {
 
 fn record(volunteer: Volunteer, request: Request, dig: Name, new: NewFind) -> Response {
   database.write(request, volunteer.caller, (state, tx) => {
+    access.check_role(tx, :volunteer)
     digs.check_exists(state, dig)
     check_fits(state, new.find.value)
 

@@ -44,6 +44,7 @@ data NewSelection is Json { name: Name, areas: List<Area> = [], combines: Combin
 
 fn save(volunteer: Volunteer, request: Request, dig: Name, new: NewSelection) -> Response {
   database.write(request, volunteer.caller, (state, tx) => {
+    access.check_role(tx, :volunteer)
     digs.check_exists(state, dig)
     if state.selections.has((dig, new.name)) {
       fail error.conflict("a selection in this dig has that name", code: "name_taken")

@@ -86,13 +86,15 @@ pub State is saved_state.Stored {
   }
 
   // This runs after every change, whichever route made it. If a rule is broken, nothing is saved.
+  // No route can break one that has a `proved require`.
   fn rules(before: State, after: State, edit tx: Tx) {
     // A new table won't compile until it's listed here.
     State { templates, digs, fragments, uses: _, selections } = after
     is_curator = tx.role >= Role.curator.rank
 
     by_curator = templates.all_changes(before.templates, (_, _, _) => is_curator)
-    tx.guard_rule("only a curator changes a template", by_curator)
+    kept_by_curator = tx.keeps_rule("only a curator changes a template", by_curator)
+    proved require kept_by_curator
 
     none_stranded = templates.all_changes(before.templates, (species, _, new) => {
       new is some(template) and after.all_fit(species, template)
@@ -105,7 +107,8 @@ pub State is saved_state.Stored {
     )
 
     digs_kept = digs.all_changes(before.digs, (_, old_dig, _) => is_curator and old_dig is none)
-    tx.guard_rule("only a curator opens a dig, and it's never removed", digs_kept)
+    kept_digs = tx.keeps_rule("only a curator opens a dig, and it's never removed", digs_kept)
+    proved require kept_digs
 
     by_author = fragments.all_old_rows(
       before.fragments,
@@ -116,7 +119,17 @@ pub State is saved_state.Stored {
         it => it.recorded_by,
         id => access.may_change(tx, id),
       )
-    tx.guard_rule("only its author or a curator changes a fragment", by_author)
+    kept_by_author = tx.keeps_rule("only its author or a curator changes a fragment", by_author)
+    proved require kept_by_author
+
+    // Otherwise a new find could take the place of one that has the same label.
+    same_record = fragments.all_changes(before.fragments, (_, mistaken, corrected) => {
+      (some(was), some(now)) = (mistaken, corrected) else return true
+      now.recorded_by == was.recorded_by and now.recorded_at == was.recorded_at
+    })
+
+    kept_same_record = tx.keeps_rule("a fragment keeps its author and its time", same_record)
+    proved require kept_same_record
 
     all_fit = fragments.all_changes(before.fragments, ((dig, _), _, new) => {
       fragment = new else return true
@@ -137,7 +150,8 @@ pub State is saved_state.Stored {
         it => it.saved_by,
         id => access.may_change(tx, id),
       )
-    tx.guard_rule("only its author or a curator changes a selection", by_saver)
+    kept_by_saver = tx.keeps_rule("only its author or a curator changes a selection", by_saver)
+    proved require kept_by_saver
 
     has_room = selections.all_changes(before.selections, ((dig, _), _, _) => {
       selections.count_under(dig) <= max_selections_per_dig

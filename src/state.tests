@@ -86,6 +86,18 @@ test "only its author or a curator changes a fragment" {
   }
 }
 
+test "a fragment keeps its author and its time" {
+  jaw = fragment_of("wolf", "jaw")
+  for (corrected, allowed) in [
+    (jaw, true),
+    (Fragment { ..jaw, recorded_by: "cy" }, false),
+    (Fragment { ..jaw, recorded_at: Moment.epoch() + 1s }, false),
+  ] {
+    expect is_allowed("cy", :curator, state => state.fragments.put(("pit", "1"), corrected))
+      == allowed
+  }
+}
+
 test "only its author or a curator changes a selection" {
   expect is_allowed("ann", :volunteer, state => state.selections.remove(("pit", "a1")))
   expect is_allowed("cy", :curator, state => state.selections.remove(("pit", "a1")))

@@ -32,7 +32,8 @@ fn show(_: Volunteer, species: Name) -> Template {
 }
 
 fn define(caller: Curator, request: Request, species: Name, template: Template) -> Response {
-  database.write(request, caller, (state, _) => {
+  database.write(request, caller, (state, tx) => {
+    access.check_role(tx, :curator)
     status: u16 = if state.templates.has(species) { 200 } else { 201 }
     state.templates.put(species, template)
     http.json_of(status, template)
