@@ -7,7 +7,11 @@ pub type Name = Text
   where 1 <= it.size <= 64 and it.bytes.all(byte => name_characters.has(byte)),
     "must be 1 to 64 lower-case letters, digits and hyphens"
 
-pub fn are_distinct(names: [Name]) -> Bool { Set.of(names).size == names.size }
+pub fn are_distinct(names: [Name]) -> Bool {
+  claim result == names.all_distinct(name => name)
+
+  Set.of(names).size == names.size
+}
 
 const label_characters = ascii_set_where(c => c is 'a'..='z' | 'A'..='Z' | '0'..='9' | '-' | '.')
 

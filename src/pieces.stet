@@ -27,9 +27,7 @@ pub type Misfit = bone | side | zone | stage
 
 // Fails if the template lacks something that the description names.
 pub fn identify(template: Template, seen: Description) -> Piece {
-  claim succeeds
-    == (template.bones.first_where(it => it.name == seen.bone) is some(named)
-      and has_all_of(named, seen))
+  claim succeeds == has_all_named(template, seen)
   claim if succeeds { is_faithful(template, seen, result) }
 
   at = template.bones.find_where(bone => bone.name == seen.bone) else fail Misfit.bone
@@ -47,6 +45,11 @@ pub fn identify(template: Template, seen: Description) -> Piece {
   }
 
   Piece { bone: at, side: seen.side, zones, ages: ages_at(template, bone, seen.stage) }
+}
+
+// Returns whether the template has the bone, side, zones and stage that a description names.
+pub spec fn has_all_named(template: Template, seen: Description) -> Bool {
+  template.bones.first_where(it => it.name == seen.bone) is some(named) and has_all_of(named, seen)
 }
 
 // Returns whether a body has this bone on the side that was seen, with those zones and that stage.
@@ -89,6 +92,8 @@ fn age_named(template: Template, name: Name) -> Age {
 }
 
 pub fn fits(template: Template, seen: Description) -> Bool {
+  claim result == has_all_named(template, seen)
+
   _ = identify(template, seen) catch _ { return false }
   true
 }
@@ -99,22 +104,90 @@ pub data Term { bone: Text, kind: Text, name: Text }
 pub Term is Ordered
 
 fn terms(bone: Str, sides: [Side], zones: [Name], stages: [Name]) -> List<Term> {
+  claim every term: Term {
+    result.count(it => it == term)
+      == if term.bone != bone {
+        0
+      } else {
+        match term.kind {
+          "bone" => Int(term.name == "")
+          "side" => sides.count(side => side.name == term.name)
+          "zone" => zones.count(name => name == term.name)
+          "stage" => stages.count(name => name == term.name)
+          else => 0
+        }
+      }
+  }
+
   [Term { bone, kind: "bone", name: "" }]
     + sides.map(side => Term { bone, kind: "side", name: side.name })
     + zones.map(name => Term { bone, kind: "zone", name })
     + stages.map(name => Term { bone, kind: "stage", name })
 }
 
-// A description fits a template just when all of its terms are among the template's.
 pub fn terms_used(seen: Description) -> List<Term> {
+  claim every term: Term { result.count(it => it == term) == Int(mentions(seen, term)) }
+
   sides = Side.all.filter(side => seen.side == side)
   stages: List<Name> = if seen.stage is some(stage) { [stage] } else { [] }
   terms(seen.bone, sides, seen.zones, stages)
 }
 
 pub fn terms_offered(template: Template) -> Set<Term> {
-  Set.of(template.bones.flat_map(bone => {
-    sides = Side.all.filter(side => bone.per_body(side) > 0)
-    terms(bone.name, sides, bone.zones, bone.stages.map(stage => stage.name))
-  }))
+  claim every term: Term { result.has(term) == offers(template, term) }
+
+  Set.of(template.bones.flat_map(terms_of_bone))
+}
+
+fn terms_of_bone(bone: Bone) -> List<Term> {
+  claim every term: Term { result.has(term) == bone_offers(bone, term) }
+
+  sides = Side.all.filter(side => bone.per_body(side) > 0)
+  terms(bone.name, sides, bone.zones, bone.stages.map(stage => stage.name))
+}
+
+pub spec fn mentions(seen: Description, term: Term) -> Bool {
+  term.bone == seen.bone and match term.kind {
+    "bone" => term.name == ""
+    "side" => seen.side is some(side) and side.name == term.name
+    "zone" => any zone in seen.zones { zone == term.name }
+    "stage" => seen.stage is some(stage) and stage == term.name
+    else => false
+  }
+}
+
+pub spec fn offers(template: Template, term: Term) -> Bool {
+  any bone in template.bones { bone_offers(bone, term) }
+}
+
+spec fn bone_offers(bone: Bone, term: Term) -> Bool {
+  term.bone == bone.name and match term.kind {
+    "bone" => term.name == ""
+    "side" => (term.name == "left" and bone.left > 0)
+      or (term.name == "right" and bone.right > 0)
+      or (term.name == "midline" and bone.midline > 0)
+    "zone" => any zone in bone.zones { zone == term.name }
+    "stage" => any stage in bone.stages { stage.name == term.name }
+    else => false
+  }
+}
+
+// A description fits a template just when all of its terms are among the template's.
+pub proof fn terms_decide_fit(template: Template, seen: Description) {
+  claim has_all_named(template, seen) == every term: Term {
+    if mentions(seen, term) { offers(template, term) }
+  }
+
+  if every term: Term {
+    if mentions(seen, term) { offers(template, term) }
+  } {
+    bone = seen.bone
+    prove offers(template, Term { bone, kind: "bone", name: "" })
+    prove if seen.side is some(side) {
+      offers(template, Term { bone, kind: "side", name: side.name })
+    }
+
+    prove every name in seen.zones { offers(template, Term { bone, kind: "zone", name }) }
+    prove if seen.stage is some(name) { offers(template, Term { bone, kind: "stage", name }) }
+  }
 }
