@@ -1,9 +1,11 @@
 // These tests run the real server on a simulated network, disk and clock.
 import json
+import random { Rng }
 import tasks
 import server/access_test { Customer }
 import server/request_search
 import server/scenarios { Reply, TestClient, anonymous, as_user, kill, start }
+import ./notebook { Entry, Notebook, dig_names, draw_entry, draw_template, species_names }
 import ./samples { wolf_json }
 
 fn with_server(scene: fn()) {
@@ -428,6 +430,85 @@ test "a count includes every find that was acknowledged before it, while others 
     }))
 
     for i, animals in counts.sorted() { expect i < animals <= 3 }
+  })
+}
+
+// Returns the fields that a volunteer sends for an entry, without its label or any braces.
+fn fields_of(entry: Entry) -> Text {
+  seen = json.encode(entry.seen)
+  "\"species\":\"{entry.species}\",\"square\":\"{entry.place.square}\","
+    + "\"depth_cm\":{entry.place.depth_cm},{seen[1..seen.size - 1]}"
+}
+
+// Runs a scene on a server that has two digs and two species, with a client for each Person.
+fn with_notebook(scene: fn([TestClient], edit Notebook)) {
+  with_server(() => {
+    boss = log_in("boss")
+    var book = Notebook {}
+    for dig in dig_names {
+      expect boss.post("/digs", json.object().put("name", dig).finish()).status() == 201
+    }
+
+    for species in species_names {
+      expect boss.put("/templates/{species}", wolf_json).status()
+        == book.define(:boss, species, samples.wolf())
+    }
+
+    scene([member("ann", :volunteer), member("bo", :volunteer), boss], edit book)
+  })
+}
+
+// Makes one find, correction, removal or revision, on the server and in the notebook.
+fn change_both(clients: [TestClient], edit book: Notebook, edit rng: Rng) {
+  entry = draw_entry(edit rng)
+  (client, path) = (clients[Int(entry.author)], "/digs/{entry.dig}/fragments")
+  match rng.below(10) {
+    0..=3 => {
+      reply = client.post(path, "\{\"label\":\"{entry.label}\",{fields_of(entry)}}")
+      expect reply.status() == book.record(entry)
+    }
+    4..=5 => {
+      reply = client.put("{path}/{entry.label.lower_ascii()}", "\{{fields_of(entry)}}")
+      expect reply.status() == book.correct(entry)
+    }
+    6 => expect client.delete("{path}/{entry.label}").status() == book.remove(entry)
+    else => {
+      by: notebook.Person = if rng.below(4) == 0 { entry.author } else { :boss }
+      template = draw_template(edit rng)
+      reply = clients[Int(by)].put("/templates/{entry.species}", json.encode(template))
+      expect reply.status() == book.define(by, entry.species, template)
+    }
+  }
+}
+
+test "finds, corrections, removals and revisions go as they do in a notebook" (seed: u64)
+    with scenarios {
+  set_time_limit(5m)
+  with_notebook((clients, book) => {
+    var rng = random.new(seed)
+    for _ in 0..40 { change_both(clients, edit book, edit rng) }
+
+    kill()
+    start([])
+    for _ in 0..40 { change_both(clients, edit book, edit rng) }
+
+    for dig in dig_names {
+      expect clients[0].get("/digs/{dig}/fragments").int_at("items.size")
+        == book.entries.count(entry => entry.dig == dig)
+    }
+
+    boss = log_in("boss")
+    for entry in book.entries {
+      path = "/digs/{entry.dig}/fragments/{entry.label}"
+      expect boss.get(path).body.contains(fields_of(entry) + `,"recorded_by"`)
+      expect boss.delete(path).status() == 204
+    }
+
+    // With the fragments gone, no name is still held as in use.
+    unrelated = `{"ages":["any"],"bones":[{"name":"shell","midline":1,"zones":["rim"]}]}`
+    for species in species_names {
+      expect boss.put("/templates/{species}", unrelated).status() == 200
+    }
   })
 }
 

@@ -1,0 +1,142 @@
+// A plain model of what the server keeps, from the words of README.md and NOTES.md. It uses the
+// real code's records, but none of its functions, and has no tally.
+import random { Rng }
+import ./grid { Square }
+import ./names { Name }
+import ./pieces { Description }
+import ./samples
+import ./skeleton { Bone, Side, Template }
+
+// Boss is the admin, and the others are volunteers.
+pub type Person = ann | bo | boss
+
+pub data Place { square: Square, depth_cm: Int }
+
+pub data Entry {
+  dig: Text,
+  label: Text,
+  author: Person,
+  species: Text,
+  place: Place,
+  seen: Description,
+}
+
+// Each method that changes it returns the status that the server should send.
+pub data Notebook { templates: Map<Text, Template> = Map(), entries: List<Entry> = [] }
+
+pub fn Notebook.define(edit self, by: Person, species: Str, template: Template) -> Int {
+  if by != :boss { return 403 }
+  if @entries.any(it => it.species == species and not allows(template, it.seen)) { return 409 }
+
+  status = if @templates.has(species) { 200 } else { 201 }
+  @templates[species] = template
+  status
+}
+
+pub fn Notebook.record(edit self, entry: Entry) -> Int {
+  if not @accepts(entry) { return 422 }
+  if @position_of(entry) is not none { return 409 }
+
+  @entries.push(entry)
+  201
+}
+
+// In these two, the entry's author is whoever is asking.
+pub fn Notebook.correct(edit self, entry: Entry) -> Int {
+  at = @position_of(entry) else return 404
+  if entry.author != :boss and entry.author != @entries[at].author { return 403 }
+  if not @accepts(entry) { return 422 }
+
+  @entries[at] = Entry { ..entry, author: @entries[at].author }
+  200
+}
+
+pub fn Notebook.remove(edit self, entry: Entry) -> Int {
+  at = @position_of(entry) else return 404
+  if entry.author != :boss and entry.author != @entries[at].author { return 403 }
+
+  _ = @entries.remove(at)
+  204
+}
+
+fn Notebook.position_of(self, entry: Entry) -> Int? {
+  @entries.find_where(it => it.dig == entry.dig and it.label == entry.label)
+}
+
+fn Notebook.accepts(self, entry: Entry) -> Bool {
+  @templates.get(entry.species) is some(template) and allows(template, entry.seen)
+}
+
+fn allows(template: Template, seen: Description) -> Bool {
+  template.bones.any(bone => {
+    bone.name == seen.bone
+      and in_a_body(bone, seen.side) > 0
+      and seen.zones.all(zone => bone.zones.has(zone))
+      and (seen.stage is none or bone.stages.any(stage => seen.stage == stage.name))
+  })
+}
+
+fn in_a_body(bone: Bone, side: Side?) -> Int {
+  numbers: List<Int> = [bone.left, bone.right, bone.midline]
+  if side is some(known) { numbers[Int(known)] } else { numbers.sum() }
+}
+
+// ## Drawing requests
+// There are few of each thing, so that requests often meet.
+
+pub const dig_names: List<Text> = ["pit", "pit-2"]
+pub const species_names: List<Text> = ["wolf", "wolf-dog"]
+
+pub fn draw_one<T: Copy + Owned>(edit rng: Rng, choices: [T]) -> T {
+  choices[rng.below(choices.size)]
+}
+
+// Returns the wolf's template in another order. Each bone may lack a side, a zone or a stage, and
+// one bone may be missing.
+pub fn draw_template(edit rng: Rng) -> Template {
+  wolf = samples.wolf()
+  var bones = List<Bone>()
+  for bone in wolf.bones {
+    var zones = bone.zones, stages = bone.stages, left = bone.left
+    rng.shuffle(edit zones)
+    rng.shuffle(edit stages)
+    match rng.below(8) {
+      0 => left = 0
+      1 => zones.truncate(max(zones.size - 1, 1))
+      2 => _ = stages.pop()
+      else => {}
+    }
+
+    bones.push(Bone { ..bone, left, zones, stages })
+  }
+
+  rng.shuffle(edit bones)
+  if rng.below(4) == 0 { _ = bones.pop() }
+
+  Template { ages: wolf.ages, bones }
+}
+
+pub fn draw_entry(edit rng: Rng) -> Entry {
+  bone = samples.wolf().bones[draw_one(edit rng, [0, 0, 0, 0, 1, 1, 2, 3])]
+  sides = Side.all.filter(side => in_a_body(bone, side) > 0)
+  var zones = List<Name>()
+  for zone in bone.zones {
+    if rng.below(4) > 0 { zones.push(zone) }
+  }
+
+  Entry {
+    dig: dig_names[Int(rng.below(4) == 0)],
+    label: "HC-{rng.below(8)}",
+    author: draw_one(edit rng, Person.all),
+    species: species_names[Int(rng.below(3) == 0)],
+    place: Place { square: draw_square(edit rng), depth_cm: rng.below(3) - 1 },
+    seen: Description {
+      bone: bone.name,
+      side: sides.get(rng.below(sides.size + 1)),
+      zones,
+      stage: bone.stages.get(rng.below(bone.stages.size + 1))?.name,
+    },
+  }
+}
+
+fn draw_square(edit rng: Rng) -> Square { Square { column: 1 + rng.below(3), row: rng.below(3) } }
