@@ -57,7 +57,7 @@ fn record(volunteer: Volunteer, request: Request, dig: Name, new: NewFind) -> Re
     }
 
     fragment = new.find.value.to_fragment(tx.user_id, tx.now)
-    state.fragments.insert((dig, label), fragment)
+    state.set_fragment((dig, label), fragment)
     Created(view(label, fragment)).respond()
   })
 }
@@ -76,7 +76,7 @@ fn correct(
     check_fits(state, find)
 
     corrected = find.to_fragment(mistaken.recorded_by, mistaken.recorded_at)
-    state.fragments.put((dig, key), corrected)
+    state.set_fragment((dig, key), corrected)
     http.json_of(200, view(key, corrected))
   })
 }
@@ -85,7 +85,7 @@ fn remove(volunteer: Volunteer, request: Request, dig: Name, label: Label) -> Re
   database.write(request, volunteer.caller, (state, tx) => {
     key = label_key(label)
     access.check_may_change(tx, error.found(state.fragments.get((dig, key))).recorded_by)
-    state.fragments.remove((dig, key))
+    state.set_fragment((dig, key), none)
     http.empty(204)
   })
 }

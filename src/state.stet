@@ -1,5 +1,7 @@
 // The stored data, and the rules that it follows. Rows are kept in memory, and each change is
 // synced to a log on disk before its response is sent.
+part state_rules
+
 import server/saved_state { Tx }
 import server/store
 import ./access { Role }
@@ -38,8 +40,8 @@ pub type State {
   pub templates: store.Table<Text, Template> = store.Table(),  // by species
   pub digs: store.Table<Text, Dig> = store.Table(),            // by name
 
-  // By dig and label.
-  pub fragments: store.Table<(Text, Text), Fragment> = store.Table(),
+  // By dig and label. Only `set_fragment` changes it.
+  pub readonly fragments: store.Table<(Text, Text), Fragment> = store.Table(),
 
   // How many fragments of a species name each term, if any do. A revised template is checked
   // against this, since a change hasn't time to read every fragment.
@@ -54,16 +56,58 @@ pub State is store.Tables
 pub const database = saved_state.Database<State>.new()
 
 fn State.has_template_for(self, fragment: Fragment) -> Bool {
+  claim result == @accepts(fragment)
+
   @templates.read(fragment.species, template => pieces.fits(template, fragment.seen)) else false
 }
 
+// Returns whether all of a species' fragments would fit this template.
 fn State.all_fit(self, species: Str, template: Template) -> Bool {
+  claim result == @offers_all_in_use(species, template)
+
   offered = pieces.terms_offered(template)
   @uses.all().under(species).all(row => offered.has(row.key().1))
 }
 
+// Adds or replaces the fragment that has this dig and label, or removes it if `fragment` is none.
+pub fn State.set_fragment(edit self, key: (Text, Text), fragment: Fragment?) {
+  claim identical(self, State { ..old self, fragments: @fragments, uses: @uses })
+  claim identical(@fragments.row(key), fragment) and @fragments.differs_only_at(old @fragments, key)
+  claim if (old self).has_true_tally() { @has_true_tally() }
+
+  if @fragments.get(key) is some(replaced) { @count_uses(replaced, -1) }
+
+  if fragment is some(added) {
+    @count_uses(added, 1)
+    @fragments.put(key, added)
+  } else {
+    @fragments.remove(key)
+  }
+}
+
 fn State.count_uses(edit self, fragment: Fragment, step: Int) {
-  for term in pieces.terms_used(fragment.seen) {
+  claim identical(self, State { ..old self, uses: @uses })
+  claim every key: (Text, Term) {
+    @uses.row(key)
+      == if is_use(fragment, key) {
+        stepped((old @uses).row(key), step)
+      } else {
+        (old @uses).row(key)
+      }
+  }
+
+  terms = pieces.terms_used(fragment.seen)
+  for done, term in terms {
+    invariant every it: (Text, Term) {
+      @uses.row(it)
+        == if it.0 == fragment.species and terms[..done].has(it.1) {
+          stepped((old @uses).row(it), step)
+        } else {
+          (old @uses).row(it)
+        }
+    }
+
+    prove not terms[..done].has(term)
     key: (Text, Term) = (fragment.species, term)
     count = (@uses.get(key) else 0) + step
     if count == 0 { @uses.remove(key) } else { @uses.put(key, count) }
@@ -72,18 +116,6 @@ fn State.count_uses(edit self, fragment: Fragment, step: Int) {
 
 pub State is saved_state.Stored {
   keeps_members = true
-
-  // This keeps `uses` up to date, whichever route changed a fragment.
-  fn add_to_change(before: State, edit after: State, edit _tx: Tx) {
-    var steps = List<(Fragment, Int)>()
-    _ = after.fragments.all_changes(before.fragments, (_, removed, added) => {
-      if removed is some(fragment) { steps.push((fragment, -1)) }
-      if added is some(fragment) { steps.push((fragment, 1)) }
-      true
-    })
-
-    for (fragment, step) in steps { after.count_uses(fragment, step) }
-  }
 
   // This runs after every change, whichever route made it. If a rule is broken, nothing is saved.
   // No route can break one that has a `proved require`.
@@ -162,5 +194,10 @@ pub State is saved_state.Stored {
       has_room,
       message: "The dig can't hold any more selections.",
     )
+
+    // A change hasn't time to read every row, so this is proved and never runs.
+    if not tx.skips_proof {
+      proved require if before.has_true_tally() { after.has_true_tally() }
+    }
   }
 }

@@ -1,5 +1,7 @@
 // These tests break each rule in `State.rules` on purpose. The routes never do, so nothing else
 // would notice if a rule were weakened or removed.
+import random
+import ./notebook
 import ./samples
 
 fn fragment_of(species: Name, bone: Name, recorded_by: Str = "ann") -> Fragment {
@@ -23,8 +25,7 @@ fn is_allowed(user_id: Str, role: Role, make_edit: fn(edit State)) -> Bool {
   var before = State {}
   before.templates.put("wolf", samples.wolf())
   before.digs.put("pit", Dig { opened_at: Moment.epoch() })
-  before.fragments.put(("pit", "1"), fragment_of("wolf", "femur"))
-  before.count_uses(fragment_of("wolf", "femur"), 1)
+  before.set_fragment(("pit", "1"), fragment_of("wolf", "femur"))
   before.selections.put(("pit", "a1"), anns_selection())
   var after = copy before, tx = saved_state.fake_tx(user_id, Moment.epoch(), role.rank)
   make_edit(edit after)
@@ -117,4 +118,20 @@ fn may_save_selections(count: Int) -> Bool {
 
 test "a dig has at most 10,000 selections" {
   expect may_save_selections(9_999) and not may_save_selections(10_000)
+}
+
+test "the tally agrees with a recount after each find, correction and removal" (seed: u64) {
+  var rng = random.new(seed), state = State {}
+  for _ in 0..30 {
+    entry = notebook.draw_entry(edit rng)
+    fragment = Fragment { ..fragment_of(entry.species, entry.seen.bone), seen: entry.seen }
+    state.set_fragment((entry.dig, entry.label), if rng.below(3) == 0 { none } else { fragment })
+
+    var recount = Map<(Text, Term), Int>()
+    for stored in state.fragments.all().values() {
+      for term in pieces.terms_used(stored.seen) { recount.increment((stored.species, term)) }
+    }
+
+    expect state.uses.all().to_map() == recount
+  }
 }
