@@ -70,6 +70,7 @@ fn correct(
   find: Find,
 ) -> Response {
   database.write(request, volunteer.caller, (state, tx) => {
+    digs.check_exists(state, dig)
     key = label_key(label)
     mistaken = error.found(state.fragments.get((dig, key)))
     access.check_may_change(tx, mistaken.recorded_by)

@@ -250,7 +250,9 @@ test "a template can lose a zone once the last fragment with it is corrected or 
     expect ann.delete("/digs/pit/fragments/1").status() == 204
     kill()
     start([])
-    expect boss.put("/templates/wolf", headless).status() == 409
+    refused = boss.put("/templates/wolf", headless)
+    expect refused.status() == 409 and refused.text_at("error") == "conflict"
+    expect refused.contains("A fragment has a bone, side, zone or stage that this template lacks.")
     expect boss.put("/templates/fox", headless).status() == 201
 
     knee = `{"square":"A1","depth_cm":0,` + femur.replace("head", "knee") + "}"

@@ -62,8 +62,11 @@ fn State.has_template_for(self, fragment: Fragment) -> Bool {
 }
 
 // Returns whether all of a species' fragments would fit this template.
-fn State.all_fit(self, species: Str, template: Template) -> Bool {
+pub fn State.all_fit(self, species: Str, template: Template) -> Bool {
   claim result == @offers_all_in_use(species, template)
+  claim if @has_true_tally() { result == @suits_fragments(species, template) } by {
+    tally_decides_fit(self, species, template)
+  }
 
   offered = pieces.terms_offered(template)
   @uses.all().under(species).all(row => offered.has(row.key().1))
@@ -132,11 +135,8 @@ pub State is saved_state.Stored {
       new is some(template) and after.all_fit(species, template)
     })
 
-    tx.guard_rule(
-      "a template keeps what its fragments name",
-      none_stranded,
-      message: "A fragment has a bone, side, zone or stage that this template lacks.",
-    )
+    kept_none_stranded = tx.keeps_rule("a template keeps what its fragments name", none_stranded)
+    proved require kept_none_stranded
 
     digs_kept = digs.all_changes(before.digs, (_, old_dig, _) => is_curator and old_dig is none)
     kept_digs = tx.keeps_rule("only a curator opens a dig, and it's never removed", digs_kept)
@@ -168,7 +168,8 @@ pub State is saved_state.Stored {
       digs.has(dig) and after.has_template_for(fragment)
     })
 
-    tx.guard_rule("a fragment is in a dig, and fits its template", all_fit)
+    kept_all_fit = tx.keeps_rule("a fragment is in a dig, and fits its template", all_fit)
+    proved require kept_all_fit
 
     tx.guard_rule(
       "the number of fragments is limited",
@@ -197,7 +198,7 @@ pub State is saved_state.Stored {
 
     // A change hasn't time to read every row, so this is proved and never runs.
     if not tx.skips_proof {
-      proved require if before.has_true_tally() { after.has_true_tally() }
+      proved require if before.is_valid() { after.is_valid() }
     }
   }
 }

@@ -1,14 +1,23 @@
 // What's true of all of the stored rows together, for the claims in state.stet. None of this runs.
 part of state
 
+// A new server starts out valid, and `State.rules` proves that every change keeps it so.
+spec fn State.is_valid(self) -> Bool { @accepts_all_stored() and @has_true_tally() }
+
+pub proof fn new_state_is_valid() { claim State {}.is_valid() }
+
+pub spec fn State.accepts_all_stored(self) -> Bool {
+  every key: (Text, Text) {
+    if @fragments.row(key) is some(fragment) { @accepts(fragment) }
+  }
+}
+
 // Returns whether `uses` is just what a recount of the fragments would give.
 spec fn State.has_true_tally(self) -> Bool {
   every key: (Text, Term) {
     @uses.row(key) == unless_zero(@fragments.sum(fragment => Int(is_use(fragment, key))))
   }
 }
-
-pub proof fn new_state_is_valid() { claim State {}.has_true_tally() }
 
 spec fn is_use(fragment: Fragment, key: (Text, Term)) -> Bool {
   fragment.species == key.0 and pieces.mentions(fragment.seen, key.1)
@@ -29,5 +38,67 @@ pub spec fn State.accepts(self, fragment: Fragment) -> Bool {
 spec fn State.offers_all_in_use(self, species: Str, template: Template) -> Bool {
   every term: Term {
     @uses.row((species, term)) is none or pieces.offers(template, term)
+  }
+}
+
+spec fn State.suits_fragments(self, species: Str, template: Template) -> Bool {
+  every key: (Text, Text) {
+    if @fragments.row(key) is some(fragment) and fragment.species == species {
+      pieces.has_all_named(template, fragment.seen)
+    }
+  }
+}
+
+// Checking a template against the tally is as good as checking it against each fragment.
+proof fn tally_decides_fit(state: State, species: Str, template: Template) {
+  require state.has_true_tally()
+
+  claim state.offers_all_in_use(species, template) == state.suits_fragments(species, template)
+
+  if state.offers_all_in_use(species, template) {
+    prove every key: (Text, Text) {
+      if state.fragments.row(key) is some(fragment) and fragment.species == species {
+        pieces.has_all_named(template, fragment.seen)
+      }
+    } by {
+      if state.fragments.row(key) is some(stored) {
+        prove every term: Term {
+          if pieces.mentions(stored.seen, term) { pieces.offers(template, term) }
+        } by {
+          tallied_just_if_used(state, (species, term))
+        }
+
+        pieces.terms_decide_fit(template, stored.seen)
+      }
+    }
+  } else if state.suits_fragments(species, template) {
+    prove every term: Term {
+      if state.uses.row((species, term)) is not none { pieces.offers(template, term) }
+    } by {
+      tallied_just_if_used(state, (species, term))
+      prove every seen: Description {
+        if pieces.has_all_named(template, seen) and pieces.mentions(seen, term) {
+          pieces.offers(template, term)
+        }
+      } by {
+        pieces.terms_decide_fit(template, seen)
+      }
+    }
+  }
+}
+
+proof fn tallied_just_if_used(state: State, use: (Text, Term)) {
+  require state.has_true_tally()
+
+  claim (state.uses.row(use) is not none) == any key: (Text, Text) {
+    state.fragments.row(key) is some(fragment) and is_use(fragment, use)
+  }
+
+  rows = state.fragments.contents().entry_list()
+  prove state.fragments.sum(fragment => Int(is_use(fragment, use)))
+    == rows.sum(row => Int(is_use(row.value, use)))
+  if rows.first_where(row => is_use(row.value, use)) is some(found) {
+    prove identical(state.fragments.contents().get(found.key), some(found.value))
+    prove identical(state.fragments.row(found.key), some(found.value))
   }
 }

@@ -34,6 +34,10 @@ fn show(_: Volunteer, species: Name) -> Template {
 fn define(caller: Curator, request: Request, species: Name, template: Template) -> Response {
   database.write(request, caller, (state, tx) => {
     access.check_role(tx, :curator)
+    if not state.all_fit(species, template) {
+      fail error.conflict("A fragment has a bone, side, zone or stage that this template lacks.")
+    }
+
     status: u16 = if state.templates.has(species) { 200 } else { 201 }
     state.templates.put(species, template)
     http.json_of(status, template)
