@@ -1,16 +1,19 @@
 // The route that counts the animals in a selection. Nothing is cached: each count starts from the
 // fragments as they are at that moment.
+part counts_rules
+
 import error
 import json { Json }
 import server/http { Request }
 import server/verbs { Verbs }
 import ./access { Volunteer }
 import ./counting { Group }
+import ./grid
 import ./names { Name }
 import ./pieces { Piece }
 import ./selections
 import ./skeleton { Side, Template }
-import ./state { database, Selection, State }
+import ./state { database, Fragment, Selection, State }
 
 pub fn add_routes(edit router: http.Router<Text>) {
   // A large dig can take seconds, and goes on behind other requests.
@@ -46,27 +49,42 @@ fn count(_: Volunteer, request: Request, dig: Name, name: Name, only: Only) -> R
       fail error.new(422, "that species has no template", code: "unknown_species")
     }
 
-    var reports =
-      gather(state, dig, selection, only.species).map((species, found) => report(species, found))
-    reports.sort_by(it => it.species[..])
-    Report {
-      animals: reports.sum(it => it.animals),
-      fragment_count: reports.sum(it => it.fragment_count),
-      species: reports,
-    }
+    report_on(state, Scope { dig, selection, only: only.species })
   })
+}
+
+// What's to be counted. With no `only`, that's every species.
+data Scope { dig: Text, selection: Selection, only: Name? }
+
+fn report_on(state: State, scope: Scope) -> Report {
+  claim sums_up(result, gather(state, scope))
+
+  summarize(gather(state, scope))
 }
 
 // One species' fragments in a selection. A piece and its label have the same position.
 data Found { template: Template, pieces: List<Piece> = [], labels: List<Text> = [] }
 
 // Visits each of the dig's fragments once, so one that's in several areas isn't counted again.
-fn gather(state: State, dig: Str, selection: Selection, only: Name?) -> Map<Text, Found> {
+fn gather(state: State, scope: Scope) -> Map<Text, Found> {
+  claim is_gathered(result, state, scope)
+
   var by_species = Map<Text, Found>()
-  for row in state.fragments.all().under(dig) {
+  for row in state.fragments.all().under(scope.dig) {
+    invariant every species: Text {
+      if by_species.get(species) is some(it) {
+        has_only_counted(it, species, state, scope)
+          and every label in it.labels { not _rest.rows_left().has((scope.dig, label)) }
+      }
+    }
+
+    invariant every label: Text {
+      _rest.rows_left().has((scope.dig, label)) or has_if_counted(by_species, label, state, scope)
+    }
+
     fragment = row.value()
-    if only is some(species) and species != fragment.species { continue }
-    if not selection.has(fragment) { continue }
+    if scope.only is some(species) and species != fragment.species { continue }
+    if not scope.selection.has(fragment) { continue }
 
     edit found = by_species.get_or_insert_by(fragment.species, () => Found {
       template: state.templates.get(fragment.species)
@@ -84,12 +102,26 @@ fn gather(state: State, dig: Str, selection: Selection, only: Name?) -> Map<Text
   by_species
 }
 
+fn summarize(by_species: Map<Text, Found>) -> Report {
+  claim sums_up(result, by_species)
+
+  var reports = by_species.map((species, found) => report(species, found))
+  reports.sort_by(it => it.species[..])
+  Report {
+    animals: reports.sum(it => it.animals),
+    fragment_count: reports.sum(it => it.fragment_count),
+    species: reports,
+  }
+}
+
 fn report(species: Str, found: Found) -> SpeciesReport {
+  claim result.species == species and is_count_of(result, found)
+
   least = counting.minimum(found.template, found.pieces)
   SpeciesReport {
     species,
     animals: least.animals,
-    fragment_count: found.pieces.size,
+    fragment_count: found.labels.size,
     evidence: least.groups.map(group => evidence(group, found)),
   }
 }

@@ -62,7 +62,7 @@ spec fn has_all_of(bone: Bone, seen: Description) -> Bool {
 }
 
 // Returns whether the piece says just what the description does.
-spec fn is_faithful(template: Template, seen: Description, piece: Piece) -> Bool {
+pub spec fn is_faithful(template: Template, seen: Description, piece: Piece) -> Bool {
   bone = template.bones.get(piece.bone) else return false
   bone.name == seen.bone
     and piece.side == seen.side
