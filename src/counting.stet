@@ -27,6 +27,7 @@ pub data Count { animals: Size = 0, groups: List<Group> = [] }
 // The pieces have to come from `identify`, with this template.
 pub fn minimum(template: Template, pieces: [Piece]) -> Count {
   claim is_best(template, pieces, result, template.ages.size)
+  claim every group in result.groups { group.animals > 0 }
 
   tallies = tally(pieces)
 
@@ -35,6 +36,10 @@ pub fn minimum(template: Template, pieces: [Piece]) -> Count {
   for oldest in 0..template.ages.size {
     invariant best.size == oldest + 1
     invariant every n, count in best { is_best(template, pieces, count, n) }
+    invariant every count in best { count.animals <= best[oldest].animals }
+    invariant every count in best {
+      every it in count.groups { it.animals > 0 }
+    }
 
     var chosen = best[oldest]
 
@@ -42,6 +47,7 @@ pub fn minimum(template: Template, pieces: [Piece]) -> Count {
     for youngest in reverse 0..oldest + 1 {
       invariant is_argument(template, pieces, chosen.groups, oldest + 1)
       invariant chosen.animals == total(chosen.groups) >= best[oldest].animals
+      invariant every it in chosen.groups { it.animals > 0 }
       invariant every done in youngest..oldest + 1 {
         beats_all(
           template,

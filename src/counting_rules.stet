@@ -42,13 +42,37 @@ spec fn takes(template: Template, feature: Feature, found: Int, animals: Int) ->
   }
 }
 
+pub spec fn is_borne_out(template: Template, pieces: [Piece], group: Group) -> Bool {
+  takes(template, group.feature, showing(pieces, group.feature, group.ages), group.animals)
+}
+
 // Returns whether the pieces bear out every group, and the groups' ages are in order, apart, and
 // among the first `age_count`.
 spec fn is_argument(template: Template, pieces: [Piece], groups: [Group], age_count: Int) -> Bool {
   last = groups.last() else return true
   last.ages.oldest < age_count
-    and takes(template, last.feature, showing(pieces, last.feature, last.ages), last.animals)
+    and is_borne_out(template, pieces, last)
     and is_argument(template, pieces, groups[..groups.size - 1], last.ages.youngest)
+}
+
+// Says the same of each group, without the recursion.
+pub proof fn each_group_holds(
+  template: Template,
+  pieces: [Piece],
+  groups: [Group],
+  age_count: Int,
+) {
+  require is_argument(template, pieces, groups, age_count)
+
+  claim every group in groups {
+    is_borne_out(template, pieces, group) and group.ages.oldest < age_count
+  }
+
+  claim every i in 1..groups.size { groups[i - 1].ages.oldest < groups[i].ages.youngest }
+
+  if groups.last() is some(last) {
+    each_group_holds(template, pieces, groups[..groups.size - 1], last.ages.youngest)
+  }
 }
 
 spec fn total(groups: [Group]) -> Int { groups.sum(group => group.animals) }

@@ -10,7 +10,7 @@ import ./access { Volunteer }
 import ./counting { Group }
 import ./grid
 import ./names { Name }
-import ./pieces { Piece }
+import ./pieces { Description, Piece, Span }
 import ./selections
 import ./skeleton { Side, Template }
 import ./state { database, Fragment, Selection, State }
@@ -31,14 +31,14 @@ data SpeciesReport { species: Text, animals: Int, fragment_count: Int, evidence:
 // With no `repeated`, it's one fragment that shows one animal.
 data Evidence {
   animals: Int,
-  youngest: Text,
-  oldest: Text,
+  youngest: Name,
+  oldest: Name,
   repeated: Repeated?,
   fragments: List<Text>,
 }
 
 // A zone that all of the fragments have, and how many of it one body has.
-data Repeated { bone: Text, zone: Text, side: Side?, per_body: Int }
+data Repeated { bone: Name, zone: Name, side: Side?, per_body: Int }
 
 data Only is http.Query { species: Name? }
 
@@ -58,6 +58,7 @@ data Scope { dig: Text, selection: Selection, only: Name? }
 
 fn report_on(state: State, scope: Scope) -> Report {
   claim sums_up(result, gather(state, scope))
+  claim every entry in result.species { is_established(entry, state, scope) }
 
   summarize(gather(state, scope))
 }
@@ -104,9 +105,21 @@ fn gather(state: State, scope: Scope) -> Map<Text, Found> {
 
 fn summarize(by_species: Map<Text, Found>) -> Report {
   claim sums_up(result, by_species)
+  claim every state: State, scope: Scope {
+    if is_gathered(by_species, state, scope) {
+      every entry in result.species { is_established(entry, state, scope) }
+    }
+  }
 
   var reports = by_species.map((species, found) => report(species, found))
+  spec unsorted = reports
+  prove reports.all_distinct(entry => entry.species)
+  prove every entry in reports {
+    by_species.get(entry.species) is some(found) and is_count_of(entry, found)
+  }
+
   reports.sort_by(it => it.species[..])
+  proof permutation_distinct(unsorted, reports, entry => entry.species)
   Report {
     animals: reports.sum(it => it.animals),
     fragment_count: reports.sum(it => it.fragment_count),
@@ -116,8 +129,14 @@ fn summarize(by_species: Map<Text, Found>) -> Report {
 
 fn report(species: Str, found: Found) -> SpeciesReport {
   claim result.species == species and is_count_of(result, found)
+  claim every state: State, scope: Scope {
+    if has_only_counted(found, species, state, scope) { is_established(result, state, scope) }
+  }
 
   least = counting.minimum(found.template, found.pieces)
+  proof counting.each_group_holds(
+    found.template, found.pieces, least.groups, found.template.ages.size,
+  )
   SpeciesReport {
     species,
     animals: least.animals,
@@ -127,6 +146,20 @@ fn report(species: Str, found: Found) -> SpeciesReport {
 }
 
 fn evidence(group: Group, found: Found) -> Evidence {
+  proved require group.animals > 0, group.ages.oldest < found.template.ages.size
+  proved require counting.is_borne_out(found.template, found.pieces, group)
+
+  claim result.animals == group.animals
+  claim found.template.ages.find(result.youngest) == group.ages.youngest
+  claim found.template.ages.find(result.oldest) == group.ages.oldest
+  claim needs_its_animals(result, found.template)
+  claim every species: Text, state: State, scope: Scope {
+    if has_only_counted(found, species, state, scope) {
+      lists_truly(result, species, found.template, state, scope)
+    }
+  }
+
+  proof ages_keep_their_order(found.template, group.ages)
   Evidence {
     animals: group.animals,
     youngest: found.template.ages[group.ages.youngest],

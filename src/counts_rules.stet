@@ -53,7 +53,99 @@ spec fn sums_up(whole: Report, by_species: Map<Text, Found>) -> Bool {
 
 // `minimum` has its own claims, in counting.stet.
 spec fn is_count_of(entry: SpeciesReport, found: Found) -> Bool {
+  opaque
+
   counting.minimum(found.template, found.pieces) returns _
     and entry.animals == counting.minimum(found.template, found.pieces).animals
     and entry.fragment_count == found.labels.size
+}
+
+// Returns whether a reader who has only the template and the listed fragments could confirm the
+// count. It goes by names, as they would, and not by positions.
+spec fn is_established(entry: SpeciesReport, state: State, scope: Scope) -> Bool {
+  opaque
+
+  template = state.templates.row(entry.species) else return false
+  entry.animals == entry.evidence.sum(group => group.animals)
+    and (every group in entry.evidence {
+      needs_its_animals(group, template)
+        and lists_truly(group, entry.species, template, state, scope)
+    })
+    and every i in 1..entry.evidence.size {
+      is_younger(template, entry.evidence[i - 1].oldest, entry.evidence[i].youngest)
+    }
+}
+
+// Returns whether one animal fewer wouldn't have room for the fragments.
+spec fn needs_its_animals(group: Evidence, template: Template) -> Bool {
+  part = group.repeated else return group.animals == 1 and group.fragments.size == 1
+  group.animals >= 1
+    and (group.animals - 1) * part.per_body < group.fragments.size
+    and any bone in template.bones {
+      bone.name == part.bone
+        and part.per_body == match part.side {
+          some(:left) => bone.left
+          some(:right) => bone.right
+          some(:midline) => bone.midline
+          none => bone.left + bone.right + bone.midline
+        }
+    }
+}
+
+// Returns whether the labels are those of different fragments in the selection, and all that the
+// group says is true of each.
+spec fn lists_truly(
+  group: Evidence,
+  species: Text,
+  template: Template,
+  state: State,
+  scope: Scope,
+) -> Bool {
+  group.fragments.all_distinct(label => label) and every label in group.fragments {
+    counted(state, scope, label) is some(fragment)
+      and fragment.species == species
+      and has_repeated(fragment.seen, group.repeated)
+      and died_within(template, fragment.seen, group.youngest, group.oldest)
+  }
+}
+
+spec fn has_repeated(seen: Description, shared: Repeated?) -> Bool {
+  part = shared else return true
+  seen.bone == part.bone
+    and seen.zones.has(part.zone)
+    and (part.side is none or part.side == seen.side)
+}
+
+// Returns whether the fragment's animal can only have died at one of these ages.
+spec fn died_within(template: Template, seen: Description, youngest: Name, oldest: Name) -> Bool {
+  opaque
+
+  name = seen.stage else return template.ages.first() == youngest and template.ages.last() == oldest
+  any bone in template.bones {
+    bone.name == seen.bone and any stage in bone.stages {
+      stage.name == name
+        and (youngest == stage.youngest or is_younger(template, youngest, stage.youngest))
+        and (stage.oldest == oldest or is_younger(template, stage.oldest, oldest))
+    }
+  }
+}
+
+spec fn is_younger(template: Template, age: Name, other: Name) -> Bool {
+  template.ages.find(age) is some(at)
+    and template.ages.find(other) is some(other_at)
+    and at < other_at
+}
+
+proof fn ages_keep_their_order(template: Template, ages: Span) {
+  require ages.oldest < template.ages.size
+
+  claim every seen: Description, piece: Piece {
+    if pieces.is_faithful(template, seen, piece)
+        and ages.youngest <= piece.ages.youngest
+        and piece.ages.oldest <= ages.oldest {
+      died_within(template, seen, template.ages[ages.youngest], template.ages[ages.oldest])
+    }
+  }
+
+  prove every at, age in template.ages { template.ages.find(age) == at }
 }
