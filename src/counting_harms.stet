@@ -2,12 +2,12 @@
 part of counting
 
 // Where a piece really came from. `animal` is a position in the herd.
-spec data Origin { piece: Piece, animal: Int, side: Side }
+pub data Origin { piece: Piece, animal: Int, side: Side }
 
 // Returns whether animals that died at the ages in `herd` could have left these pieces. Each piece
 // agrees with its animal's age and with its side, and no animal has a zone more often than a body
 // has that bone on that side. Pieces with no zone in common may be one bone's.
-spec fn could_leave(template: Template, herd: [Int], origins: [Origin]) -> Bool {
+pub spec fn could_leave(template: Template, herd: [Int], origins: [Origin]) -> Bool {
   (every origin in origins { agrees(origin, herd) })
     and every animal: Int, bone: Size, zone: Zone, side: Side {
       uses_of(origins, animal, Part { bone, zone, side })
@@ -30,13 +30,22 @@ spec fn uses_of(origins: [Origin], animal: Int, part: Part) -> Int {
   )
 }
 
-// Any herd that could have left the pieces is at least as large as the count.
+// Any herd that could have left the pieces, and perhaps others too, is at least as large as the
+// count.
 pub proof fn never_overstates(template: Template, pieces: [Piece], herd: [Int], origins: [Origin]) {
-  require pieces == origins.map(origin => origin.piece), could_leave(template, herd, origins)
+  require shows_as_much(origins.map(origin => origin.piece), pieces)
+  require could_leave(template, herd, origins)
 
   claim if minimum(template, pieces) returns count { count.animals <= herd.size }
 
   if minimum(template, pieces) returns count {
+    argument_survives(
+      template,
+      pieces,
+      origins.map(origin => origin.piece),
+      count.groups,
+      template.ages.size,
+    )
     argument_fits_herd(template, herd, origins, count.groups, template.ages.size)
   }
 }
@@ -155,23 +164,69 @@ pub proof fn a_find_never_lowers(template: Template, fewer: [Piece], more: [Piec
     if minimum(template, more) returns later { earlier.animals <= later.animals }
   }
 
+  more_never_lowers(template, fewer, more)
+}
+
+pub spec fn shows_as_much(more: [Piece], fewer: [Piece]) -> Bool {
+  every feature: Feature, ages: Span {
+    showing(more, feature, ages) >= showing(fewer, feature, ages)
+  }
+}
+
+pub proof fn more_never_lowers(template: Template, fewer: [Piece], more: [Piece]) {
+  require shows_as_much(more, fewer)
+
+  claim if minimum(template, fewer) returns earlier {
+    if minimum(template, more) returns later { earlier.animals <= later.animals }
+  }
+
   if minimum(template, fewer) returns earlier {
-    argument_survives(template, more, at, earlier.groups, template.ages.size)
+    argument_survives(template, fewer, more, earlier.groups, template.ages.size)
   }
 }
 
 proof fn argument_survives(
   template: Template,
+  fewer: [Piece],
   more: [Piece],
-  at: Size,
   groups: [Group],
   age_count: Int,
 ) {
-  require at < more.size, is_argument(template, more.without(at), groups, age_count)
+  require shows_as_much(more, fewer), is_argument(template, fewer, groups, age_count)
 
   claim is_argument(template, more, groups, age_count)
 
   if groups.last() is some(last) {
-    argument_survives(template, more, at, groups[..groups.size - 1], last.ages.youngest)
+    argument_survives(template, fewer, more, groups[..groups.size - 1], last.ages.youngest)
+  }
+}
+
+// Each piece has a label of its own, and `more` has the same piece under that label.
+pub proof fn labels_carry_over(fewer: [Piece], labels: [Text], more: [Piece], more_labels: [Text]) {
+  require labels.size == fewer.size, more_labels.size == more.size
+  require labels.all_distinct(label => label)
+  require every at, label in labels {
+    any other, it in more_labels { it == label and more[other] == fewer[at] }
+  }
+
+  claim shows_as_much(more, fewer)
+
+  last = fewer.size - 1
+  if last >= 0
+      and range_list(0, more.size)
+          .first_where(it => more_labels[it] == labels[last] and more[it] == fewer[last])
+        is some(twin) {
+    (rest, rest_labels) = (more.without(twin), more_labels.without(twin))
+    prove every at, label in labels[..last] {
+      every other, it in more_labels {
+        if it == label and more[other] == fewer[at] {
+          other != twin
+            and rest_labels[other - Int(other > twin)] == label
+            and rest[other - Int(other > twin)] == fewer[at]
+        }
+      }
+    }
+
+    labels_carry_over(fewer[..last], labels[..last], rest, rest_labels)
   }
 }

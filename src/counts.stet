@@ -1,6 +1,6 @@
 // The route that counts the animals in a selection. Nothing is cached: each count starts from the
 // fragments as they are at that moment.
-part counts_rules
+part counts_rules, counts_harms
 
 import error
 import json { Json }

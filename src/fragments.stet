@@ -47,19 +47,31 @@ pub fn view(label: Str, fragment: Fragment) -> FragmentView {
 fn record(volunteer: Volunteer, request: Request, dig: Name, new: NewFind) -> Response {
   database.write(request, volunteer.caller, (state, tx) => {
     access.check_role(tx, :volunteer)
-    digs.check_exists(state, dig)
-    check_fits(state, new.find.value)
-
-    // A fragment that was recorded twice would be taken for two animals.
     label = label_key(new.label)
-    if state.fragments.has((dig, label)) {
-      fail error.conflict("a fragment in this dig has that label", code: "label_taken")
-    }
-
     fragment = new.find.value.to_fragment(tx.user_id, tx.now)
-    state.set_fragment((dig, label), fragment)
+    add(edit state, dig, label, fragment)
     Created(view(label, fragment)).respond()
   })
+}
+
+fn add(edit state: State, dig: Name, label: Text, fragment: Fragment) {
+  claim succeeds
+    == (old state.digs.has(dig)
+      and old state.accepts(fragment)
+      and not old state.fragments.has((dig, label)))
+  claim if succeeds {
+    state.has_gained(old state, (dig, label)) and state.fragments.row((dig, label)) == fragment
+  }
+
+  digs.check_exists(state, dig)
+  check_fits(state, fragment)
+
+  // A fragment that was recorded twice would be taken for two animals.
+  if state.fragments.has((dig, label)) {
+    fail error.conflict("a fragment in this dig has that label", code: "label_taken")
+  }
+
+  state.set_fragment((dig, label), fragment)
 }
 
 fn correct(
@@ -74,9 +86,9 @@ fn correct(
     key = label_key(label)
     mistaken = error.found(state.fragments.get((dig, key)))
     access.check_may_change(tx, mistaken.recorded_by)
-    check_fits(state, find)
 
     corrected = find.to_fragment(mistaken.recorded_by, mistaken.recorded_at)
+    check_fits(state, corrected)
     state.set_fragment((dig, key), corrected)
     http.json_of(200, view(key, corrected))
   })
@@ -91,11 +103,11 @@ fn remove(volunteer: Volunteer, request: Request, dig: Name, label: Label) -> Re
   })
 }
 
-// Fails with 422 unless the species has a template, with everything that the find names.
-fn check_fits(state: State, find: Find) {
-  template = state.templates.get(find.species)
+// Fails with 422 unless the species has a template, with everything that the fragment names.
+fn check_fits(state: State, fragment: Fragment) {
+  template = state.templates.get(fragment.species)
     else fail error.new(422, "that species has no template", code: "unknown_species")
-  _ = pieces.identify(template, find.seen.value) catch misfit { fail refusal(misfit) }
+  _ = pieces.identify(template, fragment.seen) catch misfit { fail refusal(misfit) }
 }
 
 fn refusal(misfit: Misfit) -> error.Error {

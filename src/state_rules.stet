@@ -102,3 +102,11 @@ proof fn tallied_just_if_used(state: State, use: (Text, Term)) {
     prove identical(state.fragments.row(found.key), some(found.value))
   }
 }
+
+// Returns whether this is `earlier` with one more fragment, under a label that was free.
+pub spec fn State.has_gained(self, earlier: State, key: (Text, Text)) -> Bool {
+  identical(@templates, earlier.templates)
+    and identical(@selections, earlier.selections)
+    and earlier.fragments.row(key) is none
+    and @fragments.differs_only_at(earlier.fragments, key)
+}
