@@ -26,7 +26,11 @@ pub data Count { animals: Size = 0, groups: List<Group> = [] }
 
 // The pieces have to come from `identify`, with this template.
 pub fn minimum(template: Template, pieces: [Piece]) -> Count {
+  proved require has_bones_of(template, pieces)
+
+  claim never panics
   claim is_best(template, pieces, result, template.ages.size)
+  claim result.animals <= pieces.size
   claim every group in result.groups { group.animals > 0 }
 
   tallies = tally(pieces)
@@ -36,7 +40,7 @@ pub fn minimum(template: Template, pieces: [Piece]) -> Count {
   for oldest in 0..template.ages.size {
     invariant best.size == oldest + 1
     invariant every n, count in best { is_best(template, pieces, count, n) }
-    invariant every count in best { count.animals <= best[oldest].animals }
+    invariant every count in best { count.animals <= best[oldest].animals <= pieces.size }
     invariant every count in best {
       every it in count.groups { it.animals > 0 }
     }
@@ -75,6 +79,7 @@ pub fn minimum(template: Template, pieces: [Piece]) -> Count {
       }
     }
 
+    proof argument_fits_pieces(template, pieces, chosen.groups, oldest + 1)
     best.push(chosen)
   }
 
@@ -106,9 +111,14 @@ pub fn witnesses(group: Group, pieces: [Piece]) -> List<Size> {
 
 // How many pieces there are with each span of ages. A bone has few stages, so this stays small
 // however many pieces there are.
-type Tally = Map<Span, Int>
+type Tally = Map<Span, Size>
 
 fn tally(pieces: [Piece]) -> Map<Feature, Tally> {
+  claim never panics
+  claim every feature, _ in result {
+    any piece in pieces { shows(piece, feature) }
+  }
+
   claim every feature: Feature, ages: Span {
     tallied_for(result, feature, ages) == showing(pieces, feature, ages)
   }
@@ -120,6 +130,12 @@ fn tally(pieces: [Piece]) -> Map<Feature, Tally> {
 }
 
 fn add_piece(edit tallies: Map<Feature, Tally>, piece: Piece) {
+  proved require every feature: Feature {
+    tallied_for(tallies, feature, piece.ages) < Size.largest()
+  }
+
+  claim never panics
+  claim every feature, _ in tallies { (old tallies).has(feature) or shows(piece, feature) }
   claim every feature: Feature, ages: Span {
     tallied_for(tallies, feature, ages)
       == tallied_for(old tallies, feature, ages)
@@ -139,6 +155,9 @@ fn add_piece(edit tallies: Map<Feature, Tally>, piece: Piece) {
 }
 
 fn add_one(edit by_ages: Tally, added: Span) {
+  proved require tallied(by_ages, added) < Size.largest()
+
+  claim never panics
   claim every ages: Span {
     tallied(by_ages, ages) == tallied(old by_ages, ages) + Int(is_inside(added, ages))
   }
@@ -182,6 +201,11 @@ fn lies_within(inner: Span, outer: Span) -> Bool {
 
 // Returns the group that takes the most animals within these ages, which may be 0.
 fn strongest_group(template: Template, tallies: Map<Feature, Tally>, ages: Span) -> Group {
+  proved require every feature, by_ages in tallies {
+    is_in_body(template, feature) and tallied(by_ages, ages) <= Size.largest()
+  }
+
+  claim never panics
   claim result.ages == ages
   claim takes(template, result.feature, tallied_for(tallies, result.feature, ages), result.animals)
   claim every feature: Feature, animals: Int {
@@ -200,6 +224,9 @@ fn strongest_group(template: Template, tallies: Map<Feature, Tally>, ages: Span)
 }
 
 fn pieces_within(by_ages: Tally, ages: Span) -> Int {
+  proved require tallied(by_ages, ages) <= Size.largest()
+
+  claim never panics
   claim result == tallied(by_ages, ages)
 
   var found = 0

@@ -33,6 +33,7 @@ spec fn uses_of(origins: [Origin], animal: Int, part: Part) -> Int {
 // Any herd that could have left the pieces, and perhaps others too, is at least as large as the
 // count.
 pub proof fn never_overstates(template: Template, pieces: [Piece], herd: [Int], origins: [Origin]) {
+  require has_bones_of(template, pieces)
   require shows_as_much(origins.map(origin => origin.piece), pieces)
   require could_leave(template, herd, origins)
 
@@ -158,7 +159,7 @@ proof fn one_more_animal(herd: [Int], origins: [Origin], part: Part, ages: Span,
 
 // `more` is `fewer` with one more piece, at any position.
 pub proof fn a_find_never_lowers(template: Template, fewer: [Piece], more: [Piece], at: Size) {
-  require at < more.size, more.without(at) == fewer
+  require has_bones_of(template, more), at < more.size, more.without(at) == fewer
 
   claim if minimum(template, fewer) returns earlier {
     if minimum(template, more) returns later { earlier.animals <= later.animals }
@@ -174,7 +175,7 @@ pub spec fn shows_as_much(more: [Piece], fewer: [Piece]) -> Bool {
 }
 
 pub proof fn more_never_lowers(template: Template, fewer: [Piece], more: [Piece]) {
-  require shows_as_much(more, fewer)
+  require has_bones_of(template, fewer), has_bones_of(template, more), shows_as_much(more, fewer)
 
   claim if minimum(template, fewer) returns earlier {
     if minimum(template, more) returns later { earlier.animals <= later.animals }
@@ -228,5 +229,22 @@ pub proof fn labels_carry_over(fewer: [Piece], labels: [Text], more: [Piece], mo
     }
 
     labels_carry_over(fewer[..last], labels[..last], rest, rest_labels)
+  }
+}
+
+// Each animal that's counted has a piece of its own.
+proof fn argument_fits_pieces(
+  template: Template,
+  pieces: [Piece],
+  groups: [Group],
+  age_count: Int,
+) {
+  require is_argument(template, pieces, groups, age_count)
+
+  claim total(groups) <= pieces.count(piece => piece.ages.oldest < age_count)
+
+  if groups.last() is some(last) {
+    argument_fits_pieces(template, pieces, groups[..groups.size - 1], last.ages.youngest)
+    prove last.animals <= showing(pieces, last.feature, last.ages)
   }
 }

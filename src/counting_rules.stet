@@ -100,3 +100,14 @@ spec fn beats_all(template: Template, pieces: [Piece], ages: Span, most: Int) ->
     if takes(template, feature, showing(pieces, feature, ages), animals) { animals <= most }
   }
 }
+
+// Returns whether a body has each piece's bone, on its side.
+pub spec fn has_bones_of(template: Template, pieces: [Piece]) -> Bool {
+  every piece in pieces {
+    in_one_body(template, Part { bone: piece.bone, zone: 0, side: piece.side }) > 0
+  }
+}
+
+spec fn is_in_body(template: Template, feature: Feature) -> Bool {
+  if feature is :part(part) { in_one_body(template, part) > 0 } else { true }
+}

@@ -5,6 +5,7 @@ part counts_rules, counts_harms
 import error
 import json { Json }
 import server/http { Request }
+import server/store
 import server/verbs { Verbs }
 import ./access { Volunteer }
 import ./counting { Group }
@@ -49,16 +50,33 @@ fn count(_: Volunteer, request: Request, dig: Name, name: Name, only: Only) -> R
       fail error.new(422, "that species has no template", code: "unknown_species")
     }
 
-    report_on(state, Scope { dig, selection, only: only.species })
+    report_on(state, Scope { dig, selection, only: only.species }) catch _ {
+      panic("a stored fragment fits its template")
+    }
   })
 }
 
 // What's to be counted. With no `only`, that's every species.
 data Scope { dig: Text, selection: Selection, only: Name? }
 
+// A stored fragment names something that its species' template lacks.
+type Stranded {}
+
 fn report_on(state: State, scope: Scope) -> Report {
-  claim sums_up(result, gather(state, scope))
-  claim every entry in result.species { is_established(entry, state, scope) }
+  claim if succeeds { sums_up(result, gather(state, scope)) }
+  claim if succeeds {
+    every entry in result.species { is_established(entry, state, scope) }
+  }
+
+  // Whatever the routes have stored can be counted. The exceptions are the store's checks on
+  // itself.
+  claim if state.is_valid() { succeeds }
+  claim terminates
+  claim never panics except [
+    store.panic_too_many_rows,
+    store.panic_missing_row,
+    store.panic_key_has_wrong_type,
+  ]
 
   summarize(gather(state, scope))
 }
@@ -68,7 +86,9 @@ data Found { template: Template, pieces: List<Piece> = [], labels: List<Text> = 
 
 // Visits each of the dig's fragments once, so one that's in several areas isn't counted again.
 fn gather(state: State, scope: Scope) -> Map<Text, Found> {
-  claim is_gathered(result, state, scope)
+  claim if succeeds { is_gathered(result, state, scope) }
+  claim if succeeds { size_of(result) <= state.fragments.size() }
+  claim if state.accepts_all_stored() { succeeds }
 
   var by_species = Map<Text, Found>()
   for row in state.fragments.all().under(scope.dig) {
@@ -83,27 +103,37 @@ fn gather(state: State, scope: Scope) -> Map<Text, Found> {
       _rest.rows_left().has((scope.dig, label)) or has_if_counted(by_species, label, state, scope)
     }
 
+    invariant size_of(by_species) + _rest.rows_left().size() <= state.fragments.size()
+
     fragment = row.value()
+    prove state.fragments.row(row.key()) is some(stored) and identical(stored, fragment)
+    prove if state.accepts_all_stored() { state.accepts(fragment) }
     if scope.only is some(species) and species != fragment.species { continue }
     if not scope.selection.has(fragment) { continue }
 
-    edit found = by_species.get_or_insert_by(fragment.species, () => Found {
-      template: state.templates.get(fragment.species)
-        else panic("a fragment's species has a template"),
-    })
-
-    piece = pieces.identify(found.template, fragment.seen) catch _ {
-      panic("a stored fragment fits its template")
+    label = row.key().1
+    prove counted(state, scope, label) is some(chosen) and identical(chosen, fragment)
+    if not by_species.has(fragment.species) {
+      template = state.templates.get(fragment.species) else fail Stranded {}
+      by_species[fragment.species] = Found { template }
     }
 
+    edit found = by_species[fragment.species]
+    piece = pieces.identify(found.template, fragment.seen) catch _ { fail Stranded {} }
+    prove not found.labels.has(label)
     found.pieces.push(piece)
-    found.labels.push(row.key().1)
+    found.labels.push(label)
+    prove has_only_counted(found, fragment.species, state, scope)
   }
 
   by_species
 }
 
 fn summarize(by_species: Map<Text, Found>) -> Report {
+  proved require every _, found in by_species { is_countable(found) }
+  proved require size_of(by_species) <= Int.max_value()
+
+  claim never panics
   claim sums_up(result, by_species)
   claim every state: State, scope: Scope {
     if is_gathered(by_species, state, scope) {
@@ -118,8 +148,14 @@ fn summarize(by_species: Map<Text, Found>) -> Report {
     by_species.get(entry.species) is some(found) and is_count_of(entry, found)
   }
 
+  prove every entry in reports { 0 <= entry.animals <= entry.fragment_count }
+  prove reports.sum(entry => entry.fragment_count) == size_of(by_species)
   reports.sort_by(it => it.species[..])
   proof permutation_distinct(unsorted, reports, entry => entry.species)
+  prove every entry in reports { 0 <= entry.animals <= entry.fragment_count }
+  prove reports.sum(entry => entry.animals)
+    <= reports.sum(entry => entry.fragment_count)
+    <= Int.max_value()
   Report {
     animals: reports.sum(it => it.animals),
     fragment_count: reports.sum(it => it.fragment_count),
@@ -128,6 +164,10 @@ fn summarize(by_species: Map<Text, Found>) -> Report {
 }
 
 fn report(species: Str, found: Found) -> SpeciesReport {
+  proved require is_countable(found)
+
+  claim never panics
+  claim 0 <= result.animals <= result.fragment_count == found.labels.size
   claim result.species == species and is_count_of(result, found)
   claim every state: State, scope: Scope {
     if has_only_counted(found, species, state, scope) { is_established(result, state, scope) }

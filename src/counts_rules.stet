@@ -55,7 +55,8 @@ spec fn sums_up(whole: Report, by_species: Map<Text, Found>) -> Bool {
 spec fn is_count_of(entry: SpeciesReport, found: Found) -> Bool {
   opaque
 
-  counting.minimum(found.template, found.pieces) returns _
+  is_countable(found)
+    and counting.minimum(found.template, found.pieces) returns _
     and entry.animals == counting.minimum(found.template, found.pieces).animals
     and entry.fragment_count == found.labels.size
 }
@@ -148,4 +149,13 @@ proof fn ages_keep_their_order(template: Template, ages: Span) {
   }
 
   prove every at, age in template.ages { template.ages.find(age) == at }
+}
+
+spec fn size_of(by_species: Map<Text, Found>) -> Int {
+  by_species.entry_list().sum(entry => entry.value.labels.size)
+}
+
+spec fn is_countable(found: Found) -> Bool {
+  found.labels.size == found.pieces.size
+    and every piece in found.pieces { pieces.is_from(found.template, piece) }
 }

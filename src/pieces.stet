@@ -54,17 +54,22 @@ pub spec fn has_all_named(template: Template, seen: Description) -> Bool {
 
 // Returns whether a body has this bone on the side that was seen, with those zones and that stage.
 spec fn has_all_of(bone: Bone, seen: Description) -> Bool {
-  (seen.side != :left or bone.left > 0)
-    and (seen.side != :right or bone.right > 0)
-    and (seen.side != :midline or bone.midline > 0)
+  is_on_side(bone, seen.side)
     and (every zone in seen.zones { bone.zones.has(zone) })
     and (seen.stage is none or any stage in bone.stages { seen.stage == stage.name })
+}
+
+spec fn is_on_side(bone: Bone, side: Side?) -> Bool {
+  (side != :left or bone.left > 0)
+    and (side != :right or bone.right > 0)
+    and (side != :midline or bone.midline > 0)
 }
 
 // Returns whether the piece says just what the description does.
 pub spec fn is_faithful(template: Template, seen: Description, piece: Piece) -> Bool {
   bone = template.bones.get(piece.bone) else return false
-  bone.name == seen.bone
+  is_from(template, piece)
+    and bone.name == seen.bone
     and piece.side == seen.side
     and (every zone in 0..max_zones {
       piece.zones[zone] == seen.zones.any(it => bone.zones.find(it) == zone)
@@ -78,6 +83,13 @@ pub spec fn is_faithful(template: Template, seen: Description, piece: Piece) -> 
     } else {
       piece.ages.youngest == 0 and piece.ages.oldest == template.ages.size - 1
     }
+}
+
+// Returns whether a body has the piece's bone, on its side and with its zones.
+pub spec fn is_from(template: Template, piece: Piece) -> Bool {
+  bone = template.bones.get(piece.bone) else return false
+  is_on_side(bone, piece.side)
+    and every zone in bone.zones.size..max_zones { not piece.zones[zone] }
 }
 
 // A description can be read in only one way.

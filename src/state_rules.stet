@@ -2,7 +2,7 @@
 part of state
 
 // A new server starts out valid, and `State.rules` proves that every change keeps it so.
-spec fn State.is_valid(self) -> Bool { @accepts_all_stored() and @has_true_tally() }
+pub spec fn State.is_valid(self) -> Bool { @accepts_all_stored() and @has_true_tally() }
 
 pub proof fn new_state_is_valid() { claim State {}.is_valid() }
 
