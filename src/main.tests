@@ -5,7 +5,10 @@ import tasks
 import server/access_test { Customer }
 import server/request_search
 import server/scenarios { Reply, TestClient, anonymous, as_user, kill, start }
-import ./notebook { Entry, Notebook, dig_names, draw_entry, draw_template, species_names }
+import ./grid { Area }
+import ./notebook {
+  Entry, Notebook, Place, dig_names, draw_area, draw_entry, draw_template, species_names,
+}
 import ./samples { wolf_json }
 
 fn with_server(scene: fn()) {
@@ -510,6 +513,69 @@ test "finds, corrections, removals and revisions go as they do in a notebook" (s
     unrelated = `{"ages":["any"],"bones":[{"name":"shell","midline":1,"zones":["rim"]}]}`
     for species in species_names {
       expect boss.put("/templates/{species}", unrelated).status() == 200
+    }
+  })
+}
+
+// Reads a selection's labels in pages of two.
+fn paged_labels(client: TestClient, path: Str) -> List<Text> {
+  var labels = List<Text>(), from = ""
+  loop {
+    page = client.get("{path}/fragments?limit=2&from={from}")
+    for i in 0..page.int_at("items.size") { labels.push(page.text_at("items.{i}.label")) }
+
+    if page.json_at("next") == "null" { return labels }
+    from = page.text_at("next")
+  }
+}
+
+// Expects the reply to be the count of just these entries, with evidence that's enough by itself.
+fn expect_count(counted: Reply, entries: [Entry], book: Notebook) {
+  present = species_names.filter(species => entries.any(entry => entry.species == species))
+  expect counted.int_at("species.size") == present.size
+  var total = 0
+  for at, species in present {
+    (template, own) = (book.templates[species], entries.filter(entry => entry.species == species))
+    animals = notebook.animals_among(template, own, template.ages)
+    expect counted.text_at("species.{at}.species") == species
+    expect counted.int_at("species.{at}.animals") == animals
+    expect counted.int_at("species.{at}.fragment_count") == own.size
+
+    evidence = counted.json_at("species.{at}.evidence")
+    listed = own.filter(entry => evidence.contains(json.quote(entry.label)))
+    expect notebook.animals_among(template, listed, template.ages) == animals
+    total += animals
+  }
+
+  expect counted.int_at("animals") == total and counted.int_at("fragment_count") == entries.size
+}
+
+data SentSelection is json.Json { name: Text, areas: List<Area>, combines: List<Text> }
+
+test "selections and their combinations are listed and counted as in a notebook" (seed: u64)
+    with scenarios {
+  set_time_limit(5m)
+  with_notebook((clients, book) => {
+    var rng = random.new(seed)
+    for _ in 0..50 { change_both(clients, edit book, edit rng) }
+
+    // The digs use the same names for their selections, and each may combine any before it.
+    ann = clients[0]
+    for dig in dig_names {
+      var saved = Map<Text, List<Place>>()
+      for name in ["a", "b", "c", "d"] {
+        areas = List.filled_by(1 + rng.below(2), _ => draw_area(edit rng))
+        combines = saved.keys().filter(_ => rng.below(3) > 0)
+        body = json.encode(SentSelection { name, areas, combines })
+        expect ann.post("/digs/{dig}/selections", body).status() == 201
+        saved[name] = areas.flat_map(notebook.places_in) + combines.flat_map(other => saved[other])
+
+        (path, entries) = ("/digs/{dig}/selections/{name}", book.entries_at(dig, saved[name]))
+        expect paged_labels(ann, path) == entries.map(entry => entry.label).sorted()
+        expect_count(ann.get("{path}/count"), entries, book)
+        wolves = entries.filter(entry => entry.species == "wolf")
+        expect_count(ann.get("{path}/count?species=wolf"), wolves, book)
+      }
     }
   })
 }

@@ -1,7 +1,7 @@
 // A plain model of what the server keeps, from the words of README.md and NOTES.md. It uses the
 // real code's records, but none of its functions, and has no tally.
 import random { Rng }
-import ./grid { Square }
+import ./grid { Area, Depth, Square }
 import ./names { Name }
 import ./pieces { Description }
 import ./samples
@@ -81,15 +81,79 @@ fn in_a_body(bone: Bone, side: Side?) -> Int {
   if side is some(known) { numbers[Int(known)] } else { numbers.sum() }
 }
 
+// ## Selections and counts
+
+// Lists the places in an area, at the depths that are drawn below.
+pub fn places_in(area: Area) -> List<Place> {
+  (from, to) = (area.from, area.to else area.from)
+  var places = List<Place>()
+  for column in min(from.column, to.column)..=max(from.column, to.column) {
+    for row in min(from.row, to.row)..=max(from.row, to.row) {
+      for depth_cm in (area.min_depth_cm else -1)..=(area.max_depth_cm else 1) {
+        places.push(Place { square: Square { column, row }, depth_cm })
+      }
+    }
+  }
+
+  places
+}
+
+pub fn Notebook.entries_at(self, dig: Str, places: [Place]) -> List<Entry> {
+  @entries.filter(entry => entry.dig == dig and places.has(entry.place))
+}
+
+// Counts the animals of one species, by trying every way to cut its ages into spans.
+pub fn animals_among(template: Template, entries: [Entry], ages: [Name]) -> Int {
+  var most = 0
+  for cut in 1..=ages.size {
+    within = entries.filter(entry => ages_of(template, entry.seen).all(age => ages[..cut].has(age)))
+    most =
+      max(most, animals_by_zones(template, within) + animals_among(template, entries, ages[cut..]))
+  }
+
+  most
+}
+
+fn animals_by_zones(template: Template, entries: [Entry]) -> Int {
+  sides: List<Side?> = [none, :left, :right, :midline]
+  var animals = min(entries.size, 1)
+  for bone in template.bones {
+    for zone in bone.zones {
+      for side in sides {
+        found = entries.count(it => {
+          it.seen.bone == bone.name
+            and it.seen.zones.has(zone)
+            and (side is none or side == it.seen.side)
+        })
+
+        while animals * in_a_body(bone, side) < found { animals += 1 }
+      }
+    }
+  }
+
+  animals
+}
+
+// Returns the youngest and the oldest that the animal could have been.
+fn ages_of(template: Template, seen: Description) -> List<Name> {
+  for bone in template.bones {
+    for stage in bone.stages {
+      if bone.name == seen.bone and seen.stage == stage.name {
+        return [stage.youngest, stage.oldest]
+      }
+    }
+  }
+
+  [template.ages[0], template.ages[template.ages.size - 1]]
+}
+
 // ## Drawing requests
 // There are few of each thing, so that requests often meet.
 
 pub const dig_names: List<Text> = ["pit", "pit-2"]
 pub const species_names: List<Text> = ["wolf", "wolf-dog"]
 
-pub fn draw_one<T: Copy + Owned>(edit rng: Rng, choices: [T]) -> T {
-  choices[rng.below(choices.size)]
-}
+fn draw_one<T: Copy + Owned>(edit rng: Rng, choices: [T]) -> T { choices[rng.below(choices.size)] }
 
 // Returns the wolf's template in another order. Each bone may lack a side, a zone or a stage, and
 // one bone may be missing.
@@ -140,3 +204,18 @@ pub fn draw_entry(edit rng: Rng) -> Entry {
 }
 
 fn draw_square(edit rng: Rng) -> Square { Square { column: 1 + rng.below(3), row: rng.below(3) } }
+
+pub fn draw_area(edit rng: Rng) -> Area {
+  depths: List<(Depth?, Depth?)> = [
+    (none, none),
+    (none, none),
+    (none, 0),
+    (0, none),
+    (0, 0),
+    (-1, 0),
+  ]
+  (min_depth_cm, max_depth_cm) = draw_one(edit rng, depths)
+  from = draw_square(edit rng)
+  to: Square? = if rng.below(4) == 0 { none } else { draw_square(edit rng) }
+  Area { from, to, min_depth_cm, max_depth_cm }
+}
