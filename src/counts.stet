@@ -63,7 +63,7 @@ data Scope { dig: Text, selection: Selection, only: Name? }
 type Stranded {}
 
 fn report_on(state: State, scope: Scope) -> Report {
-  claim if succeeds { sums_up(result, gather(state, scope)) }
+  claim if succeeds { sums_up(result, gather(state, scope), state) }
   claim if succeeds {
     every entry in result.species { is_established(entry, state, scope) }
   }
@@ -78,11 +78,12 @@ fn report_on(state: State, scope: Scope) -> Report {
     store.panic_key_has_wrong_type,
   ]
 
-  summarize(gather(state, scope))
+  summarize(state, gather(state, scope))
 }
 
-// One species' fragments in a selection. A piece and its label have the same position.
-data Found { template: Template, pieces: List<Piece> = [], labels: List<Text> = [] }
+// One species' fragments in a selection. A piece and its label have the same position. It has no
+// copy of the template, since those of many species may be more than a request can hold.
+data Found { pieces: List<Piece> = [], labels: List<Text> = [] }
 
 // Visits each of the dig's fragments once, so one that's in several areas isn't counted again.
 fn gather(state: State, scope: Scope) -> Map<Text, Found> {
@@ -113,13 +114,8 @@ fn gather(state: State, scope: Scope) -> Map<Text, Found> {
 
     label = row.key().1
     prove counted(state, scope, label) is some(chosen) and identical(chosen, fragment)
-    if not by_species.has(fragment.species) {
-      template = state.templates.get(fragment.species) else fail Stranded {}
-      by_species[fragment.species] = Found { template }
-    }
-
-    edit found = by_species[fragment.species]
-    piece = pieces.identify(found.template, fragment.seen) catch _ { fail Stranded {} }
+    piece = piece_of(state, fragment)
+    edit found = by_species.get_or_insert(fragment.species, Found {})
     prove not found.labels.has(label)
     found.pieces.push(piece)
     found.labels.push(label)
@@ -129,23 +125,46 @@ fn gather(state: State, scope: Scope) -> Map<Text, Found> {
   by_species
 }
 
-fn summarize(by_species: Map<Text, Found>) -> Report {
-  proved require every _, found in by_species { is_countable(found) }
+fn piece_of(state: State, fragment: Fragment) -> Piece {
+  claim succeeds == state.accepts(fragment)
+  claim if succeeds {
+    state.templates.row(fragment.species) is some(own)
+      and pieces.is_faithful(own, fragment.seen, result)
+  }
+
+  piece = state.templates.read(fragment.species, template => {
+    pieces.identify(template, fragment.seen) catch _ { fail Stranded {} }
+  })
+
+  piece else fail Stranded {}
+}
+
+fn summarize(state: State, by_species: Map<Text, Found>) -> Report {
+  proved require every species, found in by_species {
+    state.templates.row(species) is some(template) and is_countable(found, template)
+  }
+
   proved require size_of(by_species) <= Int.max_value()
 
   claim never panics
-  claim sums_up(result, by_species)
-  claim every state: State, scope: Scope {
+  claim sums_up(result, by_species, state)
+  claim every scope: Scope {
     if is_gathered(by_species, state, scope) {
       every entry in result.species { is_established(entry, state, scope) }
     }
   }
 
-  var reports = by_species.map((species, found) => report(species, found))
+  var reports = by_species.map((species, found) => {
+    template = state.templates.get(species) else panic("a species that was found has a template")
+    report(species, template, found)
+  })
+
   spec unsorted = reports
   prove reports.all_distinct(entry => entry.species)
   prove every entry in reports {
-    by_species.get(entry.species) is some(found) and is_count_of(entry, found)
+    by_species.get(entry.species) is some(found)
+      and state.templates.row(entry.species) is some(template)
+      and is_count_of(entry, found, template)
   }
 
   prove every entry in reports { 0 <= entry.animals <= entry.fragment_count }
@@ -163,48 +182,48 @@ fn summarize(by_species: Map<Text, Found>) -> Report {
   }
 }
 
-fn report(species: Str, found: Found) -> SpeciesReport {
-  proved require is_countable(found)
+fn report(species: Str, template: Template, found: Found) -> SpeciesReport {
+  proved require is_countable(found, template)
 
   claim never panics
   claim 0 <= result.animals <= result.fragment_count == found.labels.size
-  claim result.species == species and is_count_of(result, found)
+  claim result.species == species and is_count_of(result, found, template)
   claim every state: State, scope: Scope {
-    if has_only_counted(found, species, state, scope) { is_established(result, state, scope) }
+    if state.templates.row(species) == template and has_only_counted(found, species, state, scope) {
+      is_established(result, state, scope)
+    }
   }
 
-  least = counting.minimum(found.template, found.pieces)
-  proof counting.each_group_holds(
-    found.template, found.pieces, least.groups, found.template.ages.size,
-  )
+  least = counting.minimum(template, found.pieces)
+  proof counting.each_group_holds(template, found.pieces, least.groups, template.ages.size)
   SpeciesReport {
     species,
     animals: least.animals,
     fragment_count: found.labels.size,
-    evidence: least.groups.map(group => evidence(group, found)),
+    evidence: least.groups.map(group => evidence(group, template, found)),
   }
 }
 
-fn evidence(group: Group, found: Found) -> Evidence {
-  proved require group.animals > 0, group.ages.oldest < found.template.ages.size
-  proved require counting.is_borne_out(found.template, found.pieces, group)
+fn evidence(group: Group, template: Template, found: Found) -> Evidence {
+  proved require group.animals > 0, group.ages.oldest < template.ages.size
+  proved require counting.is_borne_out(template, found.pieces, group)
 
   claim result.animals == group.animals
-  claim found.template.ages.find(result.youngest) == group.ages.youngest
-  claim found.template.ages.find(result.oldest) == group.ages.oldest
-  claim needs_its_animals(result, found.template)
+  claim template.ages.find(result.youngest) == group.ages.youngest
+  claim template.ages.find(result.oldest) == group.ages.oldest
+  claim needs_its_animals(result, template)
   claim every species: Text, state: State, scope: Scope {
-    if has_only_counted(found, species, state, scope) {
-      lists_truly(result, species, found.template, state, scope)
+    if state.templates.row(species) == template and has_only_counted(found, species, state, scope) {
+      lists_truly(result, species, template, state, scope)
     }
   }
 
-  proof ages_keep_their_order(found.template, group.ages)
+  proof ages_keep_their_order(template, group.ages)
   Evidence {
     animals: group.animals,
-    youngest: found.template.ages[group.ages.youngest],
-    oldest: found.template.ages[group.ages.oldest],
-    repeated: repeated(group.feature, found.template),
+    youngest: template.ages[group.ages.youngest],
+    oldest: template.ages[group.ages.oldest],
+    repeated: repeated(group.feature, template),
     fragments: counting.witnesses(group, found.pieces).map(at => found.labels[at]),
   }
 }

@@ -66,19 +66,21 @@ proof fn entry_fits_herd(
   state: State,
   scope: Scope,
 ) {
-  require is_count_of(entry, found), has_only_counted(found, herd.species, state, scope)
+  require state.templates.row(herd.species) is some(own) and is_count_of(entry, found, own)
+  require has_only_counted(found, herd.species, state, scope)
   require accounts_for(herd, state, scope)
 
   claim entry.animals <= herd.ages.size
 
-  readings_agree(found.template)
+  template = state.templates.row(herd.species) else return
+  readings_agree(template)
   counting.labels_carry_over(
     found.pieces,
     found.labels,
     herd.origins.map(origin => origin.piece),
     herd.labels,
   )
-  counting.never_overstates(found.template, found.pieces, herd.ages, herd.origins)
+  counting.never_overstates(template, found.pieces, herd.ages, herd.origins)
 }
 
 proof fn readings_agree(template: Template) {
@@ -135,9 +137,10 @@ pub proof fn total_never_falls(state: State, scope: Scope, later: State, wider: 
           and first.species == entry.species
         prove has_if_counted(more, found.labels[0], later, wider)
         prove more.has(entry.species)
-        if greater.species.first_where(it => it.species == entry.species) is some(other) {
+        if greater.species.first_where(it => it.species == entry.species) is some(other)
+            and state.templates.row(entry.species) is some(template) {
           pieces_carry_over(found, more[entry.species], entry.species, state, scope, later, wider)
-          counting.more_never_lowers(found.template, found.pieces, more[entry.species].pieces)
+          counting.more_never_lowers(template, found.pieces, more[entry.species].pieces)
           prove entry.animals <= other.animals
         }
       }
@@ -164,10 +167,9 @@ proof fn pieces_carry_over(
     has_only_counted(more, species, later, wider)
   require every label in fewer.labels { more.labels.has(label) }
 
-  claim identical(fewer.template, more.template)
-    and counting.shows_as_much(more.pieces, fewer.pieces)
+  claim counting.shows_as_much(more.pieces, fewer.pieces)
 
-  readings_agree(fewer.template)
+  if state.templates.row(species) is some(template) { readings_agree(template) }
   counting.labels_carry_over(fewer.pieces, fewer.labels, more.pieces, more.labels)
 }
 

@@ -28,36 +28,38 @@ spec fn has_if_counted(
 }
 
 spec fn has_only_counted(found: Found, species: Text, state: State, scope: Scope) -> Bool {
-  state.templates.row(species) == found.template
-    and found.pieces.size == found.labels.size > 0
+  template = state.templates.row(species) else return false
+  found.pieces.size == found.labels.size > 0
     and found.labels.all_distinct(label => label)
     and every at, label in found.labels {
       counted(state, scope, label) is some(fragment)
         and fragment.species == species
-        and pieces.is_faithful(found.template, fragment.seen, found.pieces[at])
+        and pieces.is_faithful(template, fragment.seen, found.pieces[at])
     }
 }
 
 // Returns whether the report has one entry for each species that was found, and adds them up.
-spec fn sums_up(whole: Report, by_species: Map<Text, Found>) -> Bool {
+spec fn sums_up(whole: Report, by_species: Map<Text, Found>, state: State) -> Bool {
   whole.species.all_distinct(entry => entry.species)
     and (every species, _ in by_species {
       any entry in whole.species { entry.species == species }
     })
     and (every entry in whole.species {
-      by_species.get(entry.species) is some(found) and is_count_of(entry, found)
+      by_species.get(entry.species) is some(found)
+        and state.templates.row(entry.species) is some(template)
+        and is_count_of(entry, found, template)
     })
     and whole.animals == whole.species.sum(entry => entry.animals)
     and whole.fragment_count == whole.species.sum(entry => entry.fragment_count)
 }
 
 // `minimum` has its own claims, in counting.stet.
-spec fn is_count_of(entry: SpeciesReport, found: Found) -> Bool {
+spec fn is_count_of(entry: SpeciesReport, found: Found, template: Template) -> Bool {
   opaque
 
-  is_countable(found)
-    and counting.minimum(found.template, found.pieces) returns _
-    and entry.animals == counting.minimum(found.template, found.pieces).animals
+  is_countable(found, template)
+    and counting.minimum(template, found.pieces) returns _
+    and entry.animals == counting.minimum(template, found.pieces).animals
     and entry.fragment_count == found.labels.size
 }
 
@@ -155,7 +157,7 @@ spec fn size_of(by_species: Map<Text, Found>) -> Int {
   by_species.entry_list().sum(entry => entry.value.labels.size)
 }
 
-spec fn is_countable(found: Found) -> Bool {
+spec fn is_countable(found: Found, template: Template) -> Bool {
   found.labels.size == found.pieces.size
-    and every piece in found.pieces { pieces.is_from(found.template, piece) }
+    and every piece in found.pieces { pieces.is_from(template, piece) }
 }

@@ -91,10 +91,25 @@ def check_count(token):
     assert sum(len(group["fragments"]) for group in count["species"][0]["evidence"]) == expected
 
 
+def check_many_species(token):
+    """Together, these templates take more memory than one request may."""
+    client = Client(token)
+    client.call(201, "POST", "/digs", {"name": "zoo"})
+    client.call(201, "POST", "/digs/zoo/selections", {"name": "all", "areas": [{"from": "A1000"}]})
+    kinds = [f"kind-{i}" for i in range(150)]
+    for kind in kinds:
+        client.call(201, "PUT", f"/templates/{kind}", template(midline=0))
+        client.call(201, "POST", "/digs/zoo/fragments", {**find(0), "label": kind, "species": kind})
+    assert timed(token, 200, "GET", "/digs/zoo/selections/all/count")["animals"] == len(kinds)
+    for kind in kinds:
+        client.call(204, "DELETE", f"/digs/zoo/fragments/{kind}")
+
+
 def main():
     server = start()
     try:
         token = Client().call(200, "POST", "/login", LOGIN)["token"]
+        check_many_species(token)
         timed(token, 201, "PUT", "/templates/beast", template(midline=0))
         assert timed(token, 200, "GET", "/templates/beast") == template(midline=0)
         timed(token, 201, "POST", "/digs", {"name": "pit"})
