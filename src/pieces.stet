@@ -176,6 +176,8 @@ pub spec fn mentions(seen: Description, term: Term) -> Bool {
 }
 
 pub spec fn offers(template: Template, term: Term) -> Bool {
+  opaque
+
   any bone in template.bones { bone_offers(bone, term) }
 }
 

@@ -69,7 +69,19 @@ pub fn State.all_fit(self, species: Str, template: Template) -> Bool {
   }
 
   offered = pieces.terms_offered(template)
-  @uses.all().under(species).all(row => offered.has(row.key().1))
+  for row in @uses.all().under(species) {
+    invariant every term: Term {
+      @uses.row((species, term)) is none
+        or _rest.rows_left().has((species, term))
+        or offered.has(term)
+    }
+
+    used = row.key().1
+    prove @uses.row((species, used)) is not none
+    if not offered.has(used) { return false }
+  }
+
+  true
 }
 
 // Adds or replaces the fragment that has this dig and label, or removes it if `fragment` is none.
