@@ -217,18 +217,7 @@ pub proof fn labels_carry_over(fewer: [Piece], labels: [Text], more: [Piece], mo
       and range_list(0, more.size)
           .first_where(it => more_labels[it] == labels[last] and more[it] == fewer[last])
         is some(twin) {
-    (rest, rest_labels) = (more.without(twin), more_labels.without(twin))
-    prove every at, label in labels[..last] {
-      every other, it in more_labels {
-        if it == label and more[other] == fewer[at] {
-          other != twin
-            and rest_labels[other - Int(other > twin)] == label
-            and rest[other - Int(other > twin)] == fewer[at]
-        }
-      }
-    }
-
-    labels_carry_over(fewer[..last], labels[..last], rest, rest_labels)
+    labels_carry_over(fewer[..last], labels[..last], more.without(twin), more_labels.without(twin))
   }
 }
 

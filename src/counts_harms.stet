@@ -83,13 +83,12 @@ proof fn entry_fits_herd(
   counting.never_overstates(template, found.pieces, herd.ages, herd.origins)
 }
 
+// A description can be read in only one way.
 proof fn readings_agree(template: Template) {
   claim every seen: Description, piece: Piece, other: Piece {
     if pieces.is_faithful(template, seen, piece) and pieces.is_faithful(template, seen, other) {
       piece == other
     }
-  } by {
-    pieces.has_one_reading(template, seen, piece, other)
   }
 }
 

@@ -1,5 +1,5 @@
-// What a report means, in terms of the stored fragments. None of this runs, and it shares no
-// function with the code that it judges.
+// What a report means, in terms of the stored fragments. None of this runs. The only code that
+// it calls is `counting.minimum`, which has claims of its own.
 part of counts
 
 // Returns the fragment that has this label, if it's one that should be counted.
@@ -53,7 +53,6 @@ spec fn sums_up(whole: Report, by_species: Map<Text, Found>, state: State) -> Bo
     and whole.fragment_count == whole.species.sum(entry => entry.fragment_count)
 }
 
-// `minimum` has its own claims, in counting.stet.
 spec fn is_count_of(entry: SpeciesReport, found: Found, template: Template) -> Bool {
   opaque
 
@@ -149,8 +148,6 @@ proof fn ages_keep_their_order(template: Template, ages: Span) {
       died_within(template, seen, template.ages[ages.youngest], template.ages[ages.oldest])
     }
   }
-
-  prove every at, age in template.ages { template.ages.find(age) == at }
 }
 
 spec fn size_of(by_species: Map<Text, Found>) -> Int {

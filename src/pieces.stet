@@ -92,13 +92,6 @@ pub spec fn is_from(template: Template, piece: Piece) -> Bool {
     and every zone in bone.zones.size..max_zones { not piece.zones[zone] }
 }
 
-// A description can be read in only one way.
-pub proof fn has_one_reading(template: Template, seen: Description, piece: Piece, other: Piece) {
-  require is_faithful(template, seen, piece), is_faithful(template, seen, other)
-
-  claim piece == other
-}
-
 // With no stage to go by, the animal could have been any age.
 fn ages_at(template: Template, bone: Bone, stage_name: Name?) -> Span {
   name = stage_name else return Span { youngest: 0, oldest: template.ages.size - 1 }

@@ -122,7 +122,6 @@ fn State.count_uses(edit self, fragment: Fragment, step: Int) {
         }
     }
 
-    prove not terms[..done].has(term)
     key: (Text, Term) = (fragment.species, term)
     count = (@uses.get(key) else 0) + step
     if count == 0 { @uses.remove(key) } else { @uses.put(key, count) }

@@ -71,19 +71,6 @@ proof fn tally_decides_fit(state: State, species: Str, template: Template) {
         pieces.terms_decide_fit(template, stored.seen)
       }
     }
-  } else if state.suits_fragments(species, template) {
-    prove every term: Term {
-      if state.uses.row((species, term)) is not none { pieces.offers(template, term) }
-    } by {
-      tallied_just_if_used(state, (species, term))
-      prove every seen: Description {
-        if pieces.has_all_named(template, seen) and pieces.mentions(seen, term) {
-          pieces.offers(template, term)
-        }
-      } by {
-        pieces.terms_decide_fit(template, seen)
-      }
-    }
   }
 }
 
