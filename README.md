@@ -82,23 +82,50 @@ has the finer rules and the limits.
 
 ## What's proved, and what's tested
 
-Proved, for one species' fragments, whenever the count returns:
-- It's never more than the size of any herd that could have left those fragments. So two pieces that
-  could be one bone never count as two animals.
-- With one more fragment and the same template, it's never lower.
-- It's the largest sum that repeated zones and separate ages support. Each group of evidence has
-  enough different fragments, all with its zone and within its ages, to need that many animals.
-- Matching a description against a template succeeds just when the template has its bone, side, zones
-  and stage, and the count is given those same facts.
+The proofs take the store's word for what its tables do, and don't cover time or memory.
 
-Checked on every change, before it's saved: that each fragment fits its template, that a revised
-template has every name that's on record as in use, and who may change what.
+Proved of the count of any selection:
+- It's given each of the dig's fragments that lies in one of the selection's areas, once, and no
+  others. With `?species=`, it's given just those of that species.
+- An area has the squares between its corners and the depths between its limits, edges included. A
+  combined selection has the places of its parts, and no others.
+- Each species' count is the largest sum that repeated zones and separate ages support, and the total
+  adds each species once.
+- The total is never more than any set of animals that could have left the fragments. So two pieces
+  that could be one bone never count as two animals. That rests on the records being true, and on
+  each listed zone being more than half there, which the service can't check.
+- With the same templates, more fragments never give a lower total, whether they come from a new find
+  or from more areas.
+- Each group of evidence lists different fragments of the selection. All have the bone, zone and side
+  that it names and lie within its ages, and there are enough to need that many animals. The groups'
+  ages are apart, and their animals add up to the species' count.
+- If the stored rows keep the rules below, counting ends, and neither fails nor panics, unless one of
+  the store's checks on itself does.
 
-Only tested: finding a selection's fragments, once each; turning a count into the reply, with its
-labels and its total over species; keeping the record of names in use; the roles on each route;
-simultaneous requests; and that an acknowledged find survives crashes and disk faults. The count is
-also compared with a model that tries every way of rebuilding bodies. test/largest.py sends the largest
-requests to the built server, and slow/full-dig.sh fills it to its limit.
+These stop at the route's handler. That it passes on the dig, selection and species that were asked
+for, and reads and writes their JSON, is only tested. So is reading a square such as "B7".
 
-Full, with 500,000 of the largest fragments in one selection of 1,000 areas, it took 1.7 GB of memory,
-and a count took 3.5 s.
+Proved for every route, and also checked on each change before it's saved:
+- Only a curator changes a template or opens a dig, and neither is ever removed.
+- Only its author or a curator changes a fragment or a selection, and a corrected fragment keeps its
+  author and its time.
+- A fragment is saved only if its template has its bone, side, zones and stage, and a template only if
+  it has every name that's tallied as in use.
+
+Proved for every route, starting from an empty server: that tally is what a recount of the fragments
+would give, and every stored fragment fits its template. Nothing checks these two as the server runs,
+or when it opens older data. Of the checks that the routes call, it's proved that a template passes
+just when all of its species' fragments fit it, and a find just when its dig exists, it fits and its
+label is free.
+
+Only checked on each change: the limits on the number of fragments and of selections.
+
+Only tested: signing in, giving roles, and who may read; that a label is the same in upper and lower
+case; that a valid correction or selection is accepted; the pages of a selection's fragments;
+simultaneous requests; and that an acknowledged find survives crashes and disk faults. Random runs of
+requests are compared with a plain model of the service, and the count with a model that tries every
+way of rebuilding bodies. test/largest.py sends the largest requests to the built server and counts 150
+species that have the largest template, and slow/full-dig.sh also fills it to its limit.
+
+Full, with those templates and 500,000 of the largest fragments in one selection of 1,000 areas, it
+took 2.2 GB of memory, and a count took 5 to 6 s.
