@@ -4,7 +4,7 @@ import random
 import ./notebook
 import ./samples
 
-fn fragment_of(species: Name, bone: Name, recorded_by: Str = "ann") -> Fragment {
+pub fn fragment_of(species: Name, bone: Name, recorded_by: Str = "ann") -> Fragment {
   Fragment {
     species,
     square: Square { column: 1, row: 1 },
@@ -20,11 +20,17 @@ fn anns_selection() -> Selection {
   Selection { areas, saved_by: "ann", saved_at: Moment.epoch() }
 }
 
+// Returns a state that has the dig "pit" and one template.
+pub fn with_template(species: Str, take template: Template) -> State {
+  var state = State {}
+  state.templates.put(species, template)
+  state.digs.put("pit", Dig { opened_at: Moment.epoch() })
+  state
+}
+
 // Returns whether the rules let this member make this edit, when Ann has recorded one wolf's femur.
 fn is_allowed(user_id: Str, role: Role, make_edit: fn(edit State)) -> Bool {
-  var before = State {}
-  before.templates.put("wolf", samples.wolf())
-  before.digs.put("pit", Dig { opened_at: Moment.epoch() })
+  var before = with_template("wolf", samples.wolf())
   before.set_fragment(("pit", "1"), fragment_of("wolf", "femur"))
   before.selections.put(("pit", "a1"), anns_selection())
   var after = copy before, tx = saved_state.fake_tx(user_id, Moment.epoch(), role.rank)
