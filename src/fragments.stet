@@ -105,9 +105,14 @@ fn remove(volunteer: Volunteer, request: Request, dig: Name, label: Label) -> Re
 
 // Fails with 422 unless the species has a template, with everything that the fragment names.
 fn check_fits(state: State, fragment: Fragment) {
-  template = state.templates.get(fragment.species)
-    else fail error.new(422, "that species has no template", code: "unknown_species")
-  _ = pieces.identify(template, fragment.seen) catch misfit { fail refusal(misfit) }
+  // A template may take megabytes, and `get` would copy it.
+  piece = state.templates.read(fragment.species, template => {
+    pieces.identify(template, fragment.seen) catch misfit { fail refusal(misfit) }
+  })
+
+  if piece is none {
+    fail error.new(422, "that species has no template", code: "unknown_species")
+  }
 }
 
 fn refusal(misfit: Misfit) -> error.Error {
