@@ -38,8 +38,11 @@
   fragment names. Templates are shared by all digs, and neither a template nor a dig can be removed.
 - A corrected fragment keeps its label, its author and the time that it was first recorded.
 - An account can't be deleted. Making it `pending` takes away its access, and its records stay.
+  Nobody can do that to an admin.
 - A template has up to 12 ages and 400 bones. A bone has 1 to 32 zones, up to 16 stages, and up to
   1,000 on a side.
 - A selection has 1 to 1,000 areas, a dig up to 10,000 selections, and a server up to 500,000
-  fragments. A page has 100 items, or up to 1,000 with `limit`.
+  fragments.
+- A page has up to 100 items, or up to 1,000 with `limit`. It has fewer if they're large, so a list
+  has ended only when `next` is null.
 - Signing up, logging in and changing a password give `role` as a rank, from 0 (pending) to 3 (admin).

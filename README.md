@@ -76,9 +76,9 @@ Each role may do all that those above it may. A new account is `pending` until i
 | | `GET /members`, `PUT /members/:id/role` | `{role}`, up to their own, for someone whom they outrank |
 | `admin` | | Outranks curators |
 
-A list is `{items, next}`, and takes `?limit=` and `?from=NEXT`. An error is `{error, message}`. A find
-gets 422 if its template lacks its bone, side, zone or stage, and 409 if its label is taken. NOTES.md
-has the finer rules and the limits.
+A list is `{items, next}`, and takes `?limit=` and `?from=NEXT`. It goes on until `next` is null, even
+after a short page. An error is `{error, message}`. A find gets 422 if its template lacks its bone,
+side, zone or stage, and 409 if its label is taken. NOTES.md has the finer rules and the limits.
 
 ## What's proved, and what's tested
 

@@ -74,6 +74,14 @@ test "only an admin demotes a curator or makes an admin" with scenarios {
   })
 }
 
+test "an admin can make another admin, and then neither can demote the other" with scenarios {
+  with_server(() => {
+    al = member("al", :admin)
+    expect set_role(log_in("boss"), "al", :pending).status() == 403
+    expect set_role(al, "boss", :pending).status() == 403
+  })
+}
+
 test "a new password replaces the old one" with scenarios {
   with_server(() => {
     ann = sign_up("ann")
@@ -340,6 +348,24 @@ test "a selection that makes no sense is refused" with scenarios {
     expect select(ann, `{"name":"b","combines":["c"]}`).text_at("error") == "unknown_selection"
     upside_down = `{"name":"b","areas":[{"from":"A1","min_depth_cm":2,"max_depth_cm":1}]}`
     expect select(ann, upside_down).status() == 400
+  })
+}
+
+test "a page of large selections ends early, and the next pages have the rest" with scenarios {
+  with_pit(ann => {
+    areas = List.filled_by(1_000, row => "\{\"from\":\"A{row}\"}").join(",")
+    expect select(ann, `{"name":"10","areas":[` + areas + "]}").status() == 201
+    for name in 11..30 {
+      expect select(ann, "\{\"name\":\"{name}\",\"combines\":[\"10\"]}").status() == 201
+    }
+
+    first = ann.get("/digs/pit/selections")
+    second = ann.get("/digs/pit/selections?from={first.text_at("next")}")
+    names = [first, second].flat_map(page => {
+      List.filled_by(page.int_at("items.size"), i => page.text_at("items.{i}.name"))
+    })
+
+    expect names == List.filled_by(20, i => "{10 + i}") and second.json_at("next") == "null"
   })
 }
 
