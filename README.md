@@ -22,7 +22,7 @@ api /templates/dire-wolf -X PUT --json '{"ages": ["pup", "yearling", "adult"], "
   {"name": "femur", "left": 1, "right": 1, "zones": ["head", "shaft", "knee"], "stages": [
     {"name": "unfused", "youngest": "pup", "oldest": "yearling"},
     {"name": "fused", "youngest": "adult", "oldest": "adult"}]},
-  {"name": "atlas", "midline": 1, "zones": ["arch", "wing"]}]}'
+  {"name": "atlas", "midline": 1, "zones": ["dorsal-arch", "left-wing", "right-wing"]}]}'
 api /digs --json '{"name": "pit-91"}'
 api /digs/pit-91/fragments --json '{"label": "HC-1", "square": "B7", "depth_cm": 120,
   "species": "dire-wolf", "bone": "femur", "side": "left", "zones": ["head"], "stage": "fused"}'
@@ -47,6 +47,11 @@ Two adults have the same zone of a left femur, and a third animal is too young t
 ```
 
 ## Recording and counting
+
+**A zone is one place on a bone.** If an atlas had a single zone "wing", its two wings would count as
+two animals. **A stage's ages have to take in every animal that could show it.** If a bone's ends
+fuse at different ages, give each end its own stages, or two pieces of one bone could look too far
+apart in age.
 
 **List a zone only if more than half of it is there.** Otherwise two pieces of one bone could both
 have it. Leave out a `side` (`left`, `right` or `midline`) or a `stage` that you can't tell.
