@@ -87,7 +87,8 @@ side, zone or stage, and 409 if its label is taken. NOTES.md has the finer rules
 
 ## What's proved, and what's tested
 
-The proofs take the store's word for what its tables do, and don't cover time or memory.
+The proofs take the store's word for what its tables do. They don't cover time or memory, so a count
+can still run out of either. It then gets an error, and never a partial answer.
 
 Proved of the count of any selection:
 - It's given each of the dig's fragments that lies in one of the selection's areas, once, and no
@@ -97,40 +98,53 @@ Proved of the count of any selection:
 - Each species' count is the largest sum that repeated zones and separate ages support, and the total
   adds each species once.
 - The total is never more than any set of animals that could have left the fragments. So two pieces
-  that could be one bone never count as two animals. That rests on the records being true, and on
-  each listed zone being more than half there, which the service can't check.
+  that could be one bone never count as two animals. That rests on the templates and the records being
+  true, as "Recording and counting" describes, which the service can't check.
 - With the same templates, more fragments never give a lower total, whether they come from a new find
   or from more areas.
 - Each group of evidence lists different fragments of the selection. All have the bone, zone and side
   that it names and lie within its ages, and there are enough to need that many animals. The groups'
   ages are apart, and their animals add up to the species' count.
-- If the stored rows keep the rules below, counting ends, and neither fails nor panics, unless one of
-  the store's checks on itself does.
-
-These stop at the route's handler. That it passes on the dig, selection and species that were asked
-for, and reads and writes their JSON, is only tested. So is reading a square such as "B7".
+- Whatever the routes have stored can be counted, unless one of the store's checks on itself fails.
 
 Proved for every route, and also checked on each change before it's saved:
 - Only a curator changes a template or opens a dig, and neither is ever removed.
 - Only its author or a curator changes a fragment or a selection, and a corrected fragment keeps its
   author and its time.
-- A fragment is saved only if its template has its bone, side, zones and stage, and a template only if
-  it has every name that's tallied as in use.
+- A fragment is saved only if its template has its bone, side, zones and stage.
 
-Proved for every route, starting from an empty server: that tally is what a recount of the fragments
-would give, and every stored fragment fits its template. Nothing checks these two as the server runs,
-or when it opens older data. Of the checks that the routes call, it's proved that a template passes
-just when all of its species' fragments fit it, and a find just when its dig exists, it fits and its
-label is free.
+Proved for every route, starting from an empty server: every stored fragment fits its template, however
+that's revised. A revision is checked against a running tally of the names in use, which is proved to
+match the fragments. The server doesn't recount that tally when it opens its data.
+
+Also proved: the check on a revised template passes just when all of its species' fragments fit it,
+and the check on a find just when its dig exists, it fits and its label is free.
 
 Only checked on each change: the limits on the number of fragments and of selections.
 
-Only tested: signing in, giving roles, and who may read; that a label is the same in upper and lower
-case; that a valid correction or selection is accepted; the pages of a selection's fragments;
-simultaneous requests; and that an acknowledged find survives crashes and disk faults. Random runs of
-requests are compared with a plain model of the service, and the count with a model that tries every
-way of rebuilding bodies. test/largest.py sends the largest requests to the built server and counts 150
-species that have the largest template, and slow/full-dig.sh also fills it to its limit.
+Only tested:
+- Reading requests and writing replies. That includes reading a square such as "B7", treating a label
+  the same in upper and lower case, and the pages of a list.
+- That a template, find, correction or selection is stored as it was sent, that a valid correction or
+  selection is accepted, and that a count, correction or removal goes to the record that was named.
+- Signing in, giving roles, and who may read.
+- Simultaneous requests, and that an acknowledged find survives crashes and disk faults.
 
-Full, with those templates and 500,000 of the largest fragments in one selection of 1,000 areas, it
-took 2.2 GB of memory, and a count took 5 to 6 s.
+Random runs of requests are compared with a plain model of the service, and the count with a model
+that tries every way of rebuilding bodies. test/largest.py sends the largest requests to the built
+server and counts 150 species that have the largest template, and slow/full-dig.sh also fills it to
+its limit.
+
+## A full server
+
+With those templates and 500,000 of the largest fragments, it took 2.2 GB of memory. A count takes
+longer the more different species, bones and zones it meets. These are for 500,000 fragments in one
+selection, on 4 cores:
+
+| Fragments of | One count took |
+|-|-|
+| 1 species with the largest template | 5 to 6 s |
+| 230 species, each with 200 bones of 12 zones | 3 to 6 s |
+| 417 species, each with 400 bones of 32 zones | 17 s, or under 1 s with `?species=` |
+
+A count gets 504 after 30 s, as most of the last kind did when six ran at once.

@@ -33,7 +33,7 @@ pub fn Selection.has(self, fragment: Fragment) -> Bool {
 
 const max_selections_per_dig = 10_000
 
-// Far more than most digs yield. It keeps the slowest request to a few seconds.
+// Far more than most digs yield. It keeps the slowest count inside a request's 30 s.
 const max_fragments = 500_000
 
 pub type State {
