@@ -10,6 +10,20 @@
   makes them a volunteer.
 - **May a mistake be corrected?** Yes, so correcting or removing a record, or correcting a template,
   can lower a count. Only adding a find never does.
+- **Should a correction keep what it replaced?** It doesn't. Nothing brings back a removed fragment or
+  an earlier template, and of two people who correct one at once, the later wins with no warning.
+- **Is a bound from repeated zones and separate ages tight enough?** It can miss animals. Take three
+  pieces of left femur: a pup's head, an adult's shaft, and one with both zones and no stage. They need
+  three animals, and count as two. A tighter count would need a search, and be harder to check by hand.
+- **What if a password is forgotten, or an admin can't be trusted?** There's no way to reset a
+  password, so that person needs a new account, and a curator to correct their old records. Nobody can
+  demote an admin, not even another one. An owner's role above admin could do both.
+- **How does a curator know who is asking to join?** Only by the name that they chose, and a name can
+  imitate another with a letter from a different alphabet. Invitations would close that.
+- **Should a volunteer have a quota?** None has one. One volunteer can use up the server's fragments,
+  or a dig's 10,000 selections, which can take over 500 MB for each dig.
+- **Will a dig have hundreds of species with very detailed templates?** Then several counts of all of
+  it at once can time out (README.md has the times), and each species has to be counted separately.
 
 ## Rules that must always hold
 1. The count is never more than the animals that could have left the fragments. So fragments that
