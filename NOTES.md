@@ -10,18 +10,6 @@
   makes them a volunteer.
 - **May a mistake be corrected?** Yes, so correcting or removing a record, or correcting a template,
   can lower a count. Only adding a find never does.
-- **Should a correction keep what it replaced?** It doesn't. Nothing brings back a removed fragment or
-  an earlier template, and of two people who correct one at once, the later wins with no warning.
-- **Is a bound from repeated zones and separate ages tight enough?** It can miss animals. Take three
-  pieces of left femur: a pup's head, an adult's shaft, and one with both zones and no stage. They need
-  three animals, and count as two. A tighter count would need a search, and be harder to check by hand.
-- **What if a password is forgotten, or an admin can't be trusted?** There's no way to reset a
-  password, so that person needs a new account, and a curator to correct their old records. Nobody can
-  demote an admin, not even another one. An owner's role above admin could do both.
-- **How does a curator know who is asking to join?** Only by the name that they chose, and a name can
-  imitate another with a letter from a different alphabet. Invitations would close that.
-- **Should a volunteer have a quota?** None has one. One volunteer can use up the server's fragments,
-  or a dig's 10,000 selections, which can take over 500 MB for each dig.
 - **Will a dig have hundreds of species with very detailed templates?** Then several counts of all of
   it at once can time out (README.md has the times), and each species has to be counted separately.
 
@@ -32,10 +20,15 @@
 3. Combined areas are recounted from their fragments, and a fragment counts once however many of
    the areas it lies in.
 4. The fragments listed with a count are enough by themselves to establish it.
-5. No record names a bone, side, zone or stage that its species' template lacks, even after the
-   template has been changed.
+5. No present record names a bone, side, zone or stage that its species' template lacks, even after
+   the template has been changed. A past record may, and never blocks a revision.
 6. Only curators change templates, and a volunteer can't change anyone else's record.
 7. A find that was acknowledged is never lost, and one label is never recorded twice in a dig.
+8. A report, its fragments and its templates never change, whatever happens later, and recounting
+   those fragments with those templates gives its count.
+9. History only grows, by one entry for each accepted change, and a label's last entry always matches
+   its present record, or its absence.
+10. A past record is never counted as a present one.
 
 ## Other rules
 - A name has 1 to 64 lower-case letters, digits and hyphens. A path with any other name gets 404.
@@ -48,15 +41,33 @@
 - A selection can't be edited. One that combines others copies their areas, and outlasts them.
 - A fragment with no zones still shows one animal, and its stage still counts.
 - Where different evidence gives the same count, the reply shows one, and a later find may change which.
+- The bound stays as it is, though it can miss animals. Take three pieces of left femur: a pup's head,
+  an adult's shaft, and one with both zones and no stage. They need three animals, and count as two.
 - A template is replaced whole, and the last one sent wins. It gets 409 if it lacks something that a
   fragment names. Templates are shared by all digs, and neither a template nor a dig can be removed.
 - A corrected fragment keeps its label, its author and the time that it was first recorded.
+- Of two people who correct one fragment at once, the later wins with no warning. Both are in its history.
+- A correction that changes nothing is still an entry in the history. A refused change isn't, and nor
+  is a repeat under the same `idempotency-key`.
+- A fragment from before history was kept starts with one `recorded` entry, which has its author, its
+  first time, and the record as it stood at the upgrade. A label removed before then has no history.
+- Only a curator keeps a report. It's refused with 404 for its dig, then 409 for its name, and then 422
+  for its selection or its species. One of a species that has a template but no fragments counts 0.
+- A report's changes compare whole records. So a label that was removed and recorded again is among
+  them, since it has a new time, and so is one whose zones were put in another order.
+- Every template that's replaced is kept, but can only be read through a report that used it.
 - An account can't be deleted. Making it `pending` takes away its access, and its records stay.
-  Nobody can do that to an admin.
+  Nobody can do that to an admin, not even another one.
+- There are no password resets. Whoever forgets theirs needs a new account, and a curator to correct
+  their old records.
+- There are no invitations. A curator knows a newcomer only by their name, which can imitate another
+  with a letter from a different alphabet.
+- There are no quotas. One volunteer can use up the server's fragments, or a dig's selections, which
+  can take over 500 MB, or fill the server's memory with history.
 - A template has up to 12 ages and 400 bones. A bone has 1 to 32 zones, up to 16 stages, and up to
   1,000 on a side.
-- A selection has 1 to 1,000 areas, a dig up to 10,000 selections, and a server up to 500,000
-  fragments.
+- A selection has 1 to 1,000 areas, a dig up to 10,000 selections and 1,000 reports, and a server up
+  to 500,000 present fragments. One more selection, report or fragment gets 409.
 - A page has up to 100 items, or up to 1,000 with `limit`. It has fewer if they're large, so a list
   has ended only when `next` is null.
 - Signing up, logging in and changing a password give `role` as a rank, from 0 (pending) to 3 (admin).
