@@ -71,7 +71,7 @@ fn add(edit state: State, dig: Name, label: Text, fragment: Fragment) {
     fail error.conflict("a fragment in this dig has that label", code: "label_taken")
   }
 
-  state.set_fragment((dig, label), fragment)
+  state.set_fragment((dig, label), fragment, fragment.recorded_by, fragment.recorded_at)
 }
 
 fn correct(
@@ -89,7 +89,7 @@ fn correct(
 
     corrected = find.to_fragment(mistaken.recorded_by, mistaken.recorded_at)
     check_fits(state, corrected)
-    state.set_fragment((dig, key), corrected)
+    state.set_fragment((dig, key), corrected, tx.user_id, tx.now)
     http.json_of(200, view(key, corrected))
   })
 }
@@ -98,7 +98,7 @@ fn remove(volunteer: Volunteer, request: Request, dig: Name, label: Label) -> Re
   database.write(request, volunteer.caller, (state, tx) => {
     key = label_key(label)
     access.check_may_change(tx, error.found(state.fragments.get((dig, key))).recorded_by)
-    state.set_fragment((dig, key), none)
+    state.set_fragment((dig, key), none, tx.user_id, tx.now)
     http.empty(204)
   })
 }

@@ -21,6 +21,10 @@ pub data Fragment {
   recorded_at: Moment,
 }
 
+// A recording, correction or removal. It has the record that it replaced, and not the one that it
+// left, so each record is stored once and older data needed no upgrade.
+pub data Change { by: Text, at: Moment, replaced: Fragment? }
+
 pub type Areas = List<Area> where 1 <= it.size <= 1_000
 
 pub data Selection { areas: Areas, saved_by: Text, saved_at: Moment }
@@ -49,6 +53,14 @@ pub type State {
 
   // By dig and name.
   pub selections: store.Table<(Text, Text), Selection> = store.Table(),
+
+  // Changes are numbered from 1, across all digs, and this is the latest one's number. So a
+  // revision names a moment, even if the clock is set back. 0 is when the server began to keep
+  // history.
+  pub readonly revision: Int = 0,
+
+  // By dig, label and revision. Only `set_fragment` adds to it.
+  pub readonly history: store.Table<(Text, Text, Int), Change> = store.Table(),
 }
 
 pub State is store.Tables
@@ -84,13 +96,25 @@ pub fn State.all_fit(self, species: Str, template: Template) -> Bool {
   true
 }
 
-// Adds or replaces the fragment that has this dig and label, or removes it if `fragment` is none.
-pub fn State.set_fragment(edit self, key: (Text, Text), fragment: Fragment?) {
-  claim identical(self, State { ..old self, fragments: @fragments, uses: @uses })
+// Adds or replaces the fragment that has this dig and label, or removes it if `fragment` is none,
+// and adds that to the label's history.
+pub fn State.set_fragment(edit self, key: (Text, Text), fragment: Fragment?, by: Str, at: Moment) {
+  claim identical(self, State {
+    ..old self,
+    fragments: @fragments,
+    uses: @uses,
+    revision: @revision,
+    history: @history,
+  })
+
   claim identical(@fragments.row(key), fragment) and @fragments.differs_only_at(old @fragments, key)
   claim if (old self).has_true_tally() { @has_true_tally() }
 
-  if @fragments.get(key) is some(replaced) { @count_uses(replaced, -1) }
+  replaced = @fragments.get(key)
+  if replaced is some(mistaken) { @count_uses(mistaken, -1) }
+
+  @revision += 1
+  @history.insert((key.0, key.1, @revision), Change { by, at, replaced })
 
   if fragment is some(added) {
     @count_uses(added, 1)
@@ -98,6 +122,14 @@ pub fn State.set_fragment(edit self, key: (Text, Text), fragment: Fragment?) {
   } else {
     @fragments.remove(key)
   }
+}
+
+// Returns the record that this dig and label had just after that revision.
+pub fn State.fragment_at(self, key: (Text, Text), revision: Int) -> Fragment? {
+  later = @history.all().under(key).after((key.0, key.1, revision))
+  for next in later.limit(1) { return next.value().replaced }
+
+  @fragments.get(key)
 }
 
 fn State.count_uses(edit self, fragment: Fragment, step: Int) {
@@ -135,7 +167,7 @@ pub State is saved_state.Stored {
   // No route can break one that has a `proved require`.
   fn rules(before: State, after: State, edit tx: Tx) {
     // A new table won't compile until it's listed here.
-    State { templates, digs, fragments, uses: _, selections } = after
+    State { templates, digs, fragments, uses: _, selections, revision, history } = after
     is_curator = tx.role >= Role.curator.rank
 
     by_curator = templates.all_changes(before.templates, (_, _, _) => is_curator)
@@ -187,6 +219,27 @@ pub State is saved_state.Stored {
       fragments.size() <= max_fragments,
       message: "The server can't hold any more fragments.",
     )
+
+    // With these two, a change has one entry, and the history leads back to every earlier record.
+    in_history = fragments.all_changes(before.fragments, ((dig, label), _, _) => {
+      history.has((dig, label, revision)) and not before.history.has((dig, label, revision))
+    })
+
+    kept_in_history = tx.keeps_rule("a change to a fragment is in its history", in_history)
+    proved require kept_in_history
+
+    only_grows = revision >= before.revision
+      and history.all_changes(before.history, ((dig, label, number), old_change, new) => {
+        (none, some(change)) = (old_change, new) else return false
+        number == revision > before.revision
+          and change.by == tx.user_id
+          and change.at == tx.now
+          and change.replaced == before.fragments.get((dig, label))
+          and (change.replaced is not none or fragments.has((dig, label)))
+      })
+
+    kept_only_grows = tx.keeps_rule("history only grows, by what this change did", only_grows)
+    proved require kept_only_grows
 
     by_saver = selections.all_old_rows(before.selections, it => access.may_change(tx, it.saved_by))
       and selections.all_new_values(

@@ -28,10 +28,15 @@ pub fn with_template(species: Str, take template: Template) -> State {
   state
 }
 
+// Sets the fragment that has this label in "pit", at the time that `is_allowed` gives a change.
+fn State.set(edit self, label: Str, fragment: Fragment?, by: Str = "ann") {
+  @set_fragment(("pit", label), fragment, by, Moment.epoch())
+}
+
 // Returns whether the rules let this member make this edit, when Ann has recorded one wolf's femur.
 fn is_allowed(user_id: Str, role: Role, make_edit: fn(edit State)) -> Bool {
   var before = with_template("wolf", samples.wolf())
-  before.set_fragment(("pit", "1"), fragment_of("wolf", "femur"))
+  before.set("1", fragment_of("wolf", "femur"))
   before.selections.put(("pit", "a1"), anns_selection())
   var after = copy before, tx = saved_state.fake_tx(user_id, Moment.epoch(), role.rank)
   make_edit(edit after)
@@ -52,7 +57,11 @@ test "only a curator opens a dig, and it's never removed" {
 }
 
 fn may_record(dig: Str, fragment: Fragment) -> Bool {
-  is_allowed("ann", :volunteer, state => state.fragments.put((dig, "2"), fragment))
+  is_allowed(
+    "ann",
+    :volunteer,
+    state => state.set_fragment((dig, "2"), fragment, "ann", Moment.epoch()),
+  )
 }
 
 test "a fragment is in a dig, and fits its template" {
@@ -87,9 +96,9 @@ test "only its author or a curator changes a fragment" {
     ("ann", Role.pending, false),
   ] {
     anns = fragment_of("wolf", "jaw")
-    expect is_allowed(id, role, state => state.fragments.remove(("pit", "1"))) == allowed
-    expect is_allowed(id, role, state => state.fragments.put(("pit", "1"), anns)) == allowed
-    expect is_allowed(id, role, state => state.fragments.put(("pit", "2"), anns)) == allowed
+    expect is_allowed(id, role, state => state.set("1", none, id)) == allowed
+    expect is_allowed(id, role, state => state.set("1", anns, id)) == allowed
+    expect is_allowed(id, role, state => state.set("2", anns, id)) == allowed
   }
 }
 
@@ -100,9 +109,42 @@ test "a fragment keeps its author and its time" {
     (Fragment { ..jaw, recorded_by: "cy" }, false),
     (Fragment { ..jaw, recorded_at: Moment.epoch() + 1s }, false),
   ] {
-    expect is_allowed("cy", :curator, state => state.fragments.put(("pit", "1"), corrected))
-      == allowed
+    expect is_allowed("cy", :curator, state => state.set("1", corrected, "cy")) == allowed
   }
+}
+
+test "a change to a fragment is in its history" {
+  jaw = fragment_of("wolf", "jaw")
+  expect not is_allowed("ann", :volunteer, state => state.fragments.put(("pit", "1"), jaw))
+  expect not is_allowed("ann", :volunteer, state => state.fragments.put(("pit", "2"), jaw))
+  expect not is_allowed("ann", :volunteer, state => state.fragments.remove(("pit", "1")))
+}
+
+// Returns whether Cy may correct Ann's femur, and leave these rows in the history.
+fn may_leave_history(rewrite: fn(edit store.Table<(Text, Text, Int), Change>)) -> Bool {
+  is_allowed("cy", :curator, state => {
+    state.set("1", fragment_of("wolf", "jaw"), "cy")
+    rewrite(edit state.history)
+  })
+}
+
+test "history only grows, by what this change did" {
+  honest = Change { by: "cy", at: Moment.epoch(), replaced: fragment_of("wolf", "femur") }
+  expect may_leave_history(history => history.put(("pit", "1", 2), honest))
+  for (label, number, change) in [
+    ("1", 1, honest),
+    ("1", 0, honest),
+    ("1", 3, honest),
+    ("1", 2, Change { ..honest, by: "ann" }),
+    ("1", 2, Change { ..honest, at: Moment.epoch() + 1s }),
+    ("1", 2, Change { ..honest, replaced: none }),
+    ("2", 2, Change { ..honest, replaced: none }),
+  ] {
+    expect not may_leave_history(history => history.put(("pit", label, number), change))
+  }
+
+  expect not may_leave_history(history => history.remove(("pit", "1", 1)))
+  expect not is_allowed("cy", :curator, state => state.revision -= 1)
 }
 
 test "only its author or a curator changes a selection" {
@@ -131,7 +173,12 @@ test "the tally agrees with a recount after each find, correction and removal" (
   for _ in 0..30 {
     entry = notebook.draw_entry(edit rng)
     fragment = Fragment { ..fragment_of(entry.species, entry.seen.bone), seen: entry.seen }
-    state.set_fragment((entry.dig, entry.label), if rng.below(3) == 0 { none } else { fragment })
+    state.set_fragment(
+      (entry.dig, entry.label),
+      if rng.below(3) == 0 { none } else { fragment },
+      "ann",
+      Moment.epoch(),
+    )
 
     var recount = Map<(Text, Term), Int>()
     for stored in state.fragments.all().values() {
@@ -139,5 +186,27 @@ test "the tally agrees with a recount after each find, correction and removal" (
     }
 
     expect state.uses.all().to_map() == recount
+  }
+}
+
+test "each label's record can be read as it was at any revision" (seed: u64) {
+  // HC-0 and HC-1 are from before history was kept, and HC-10 begins as one of them does.
+  var rng = random.new(seed), state = State {}
+  labels: List<Text> = ["HC-0", "HC-1", "HC-10", "HC-2"]
+  for label in labels[..2] {
+    state.fragments.put(("pit", label), fragment_of("wolf", "rib"))
+  }
+
+  var copies: List<Map<(Text, Text), Fragment>> = [state.fragments.all().to_map()]
+  for depth_cm in 0..20 {
+    fragment = Fragment { ..fragment_of("wolf", "jaw"), depth_cm }
+    state.set(labels[rng.below(labels.size)], if rng.below(3) == 0 { none } else { fragment })
+    copies.push(state.fragments.all().to_map())
+  }
+
+  for revision, as_it_was in copies {
+    for label in labels {
+      expect state.fragment_at(("pit", label), revision) == as_it_was.get(("pit", label))
+    }
   }
 }

@@ -49,11 +49,14 @@ class Client:
         if token:
             self.headers["Authorization"] = f"Bearer {token}"
 
-    def call(self, status, method, path, body=None):
+    def send(self, method, path, body=None):
         self.connection.request(method, path, body and json.dumps(body).encode(), self.headers)
         response = self.connection.getresponse()
-        text = response.read()
-        assert response.status == status, (method, path, response.status, text[:300])
+        return response.status, response.read()
+
+    def call(self, expected, method, path, body=None):
+        status, text = self.send(method, path, body)
+        assert status == expected, (method, path, status, text[:300])
         return json.loads(text) if text else None
 
 

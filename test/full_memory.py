@@ -1,0 +1,32 @@
+#!/usr/bin/env python3
+# Fills a small server with finds. A removal adds to the history, but has to work even then.
+import itertools
+import os
+
+from largest import LOGIN, Client, find, start, template
+
+
+def main():
+    os.environ["STET_MEMORY"] = "96M"
+    server = start()
+    try:
+        client = Client(Client().call(200, "POST", "/login", LOGIN)["token"])
+        client.call(201, "PUT", "/templates/beast", template(midline=0))
+        client.call(201, "POST", "/digs", {"name": "pit"})
+        joined = Client().call(200, "POST", "/join", {"name": "ann", "password": "ann password"})
+        client.call(200, "PUT", f"/members/{joined['id']}/role", {"role": "volunteer"})
+
+        ann = Client(joined["token"])
+        for i in itertools.count():
+            status, _ = ann.send("POST", "/digs/pit/fragments", {"label": f"hc-{i}", **find(i)})
+            if status != 201:
+                break
+        assert status == 507 and i > 100, (status, i)
+        for i in range(100):
+            ann.call(204, "DELETE", f"/digs/pit/fragments/hc-{i}")
+    finally:
+        server.kill()
+
+
+if __name__ == "__main__":
+    main()
