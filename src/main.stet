@@ -14,6 +14,7 @@ import ./accounts
 import ./counts
 import ./digs
 import ./fragments
+import ./history
 import ./selections
 import ./state { database }
 import ./templates
@@ -23,6 +24,7 @@ fn add_routes(edit router: http.Router<Text>) {
   templates.add_routes(edit router)
   digs.add_routes(edit router)
   fragments.add_routes(edit router)
+  history.add_routes(edit router)
   selections.add_routes(edit router)
   counts.add_routes(edit router)
   router.health("/healthz", () => true)

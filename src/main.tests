@@ -230,6 +230,7 @@ test "whatever fails, an acknowledged find is kept and a retry doesn't add anoth
     retries = tasks.map_index(3, i => record_with_key(ann, i))
     expect retries.all(reply => reply.status() == 201)
     expect ann.get("/digs/pit/fragments").int_at("items.size") == 3
+    for i in 0..3 { expect history_of(ann, "{i}").int_at("items.size") == 1 }
   })
 }
 
@@ -301,6 +302,70 @@ test "a record is corrected or removed by its author or a curator" with scenario
 
     expect record(ann, find_json("HC-1")).status() == 201
     expect boss.delete(path).status() == 204 and boss.delete(path).status() == 404
+  })
+}
+
+fn history_of(client: TestClient, label: Str) -> Reply {
+  client.get("/digs/pit/fragments/{label}/history")
+}
+
+// Returns one field of each item on a page.
+fn column(page: Reply, field: Str) -> List<Text> {
+  List.filled_by(page.int_at("items.size"), i => page.text_at("items.{i}.{field}"))
+}
+
+// Returns the body that corrects a fragment.
+fn correction(square: Str = "A1", depth_cm: Int = 10, what: Str = femur) -> Text {
+  "\{\"square\":\"{square}\",\"depth_cm\":{depth_cm},{what}}"
+}
+
+test "a label's history has each accepted change, and outlasts its removal" with scenarios {
+  with_pit(ann => {
+    (boss, path) = (log_in("boss"), "/digs/pit/fragments/hc-1")
+    recorded = record(ann, find_json("HC-1"))
+    scenarios.wait(1m)
+    corrected = boss.put(path, correction("B2"))
+    expect ann.put(path, correction("B2")).status() == 200
+    expect ann.put(path, correction(what: femur.replace("head", "tail"))).status() == 422
+    expect member("bo", :volunteer).delete(path).status() == 403
+    expect record(ann, find_json("HC-1")).status() == 409
+    expect ann.delete(path).status() == 204 and history_of(ann, "hc-1").int_at("items.size") == 4
+    again = record(boss, find_json("hc-1", "C3"))
+
+    kill()
+    start([])
+    page = history_of(ann, "Hc-1")
+    expect page.json_at("items.0")
+      == `{"version":1,"action":"recorded","by":`
+        + recorded.json_at("recorded_by")
+        + `,"by_name":"ann","at":`
+        + recorded.json_at("recorded_at")
+        + `,"fragment":`
+        + recorded.body
+        + "}"
+    expect column(page, "action") == ["recorded", "corrected", "corrected", "removed", "recorded"]
+    expect column(page, "by_name") == ["ann", "boss", "ann", "ann", "boss"]
+    expect page.text_at("items.1.at") > page.text_at("items.0.at")
+    expect List.filled_by(5, i => page.json_at("items.{i}.fragment"))
+      == [recorded.body, corrected.body, corrected.body, "null", again.body]
+
+    expect history_of(ann, "HC-9").status() == 404 and history_of(ann, "HC").status() == 404
+    expect ann.get("/digs/cave/fragments/HC-1/history").status() == 404
+  })
+}
+
+test "whatever fails, a correction and its entry are saved together or not at all" with scenarios {
+  with_pit(ann => {
+    path = "/digs/pit/fragments/1"
+    expect record(ann, find_json("1", "A0")).status() == 201
+    replies = simulate(() => tasks.map_index(3, i => ann.put(path, correction("B{i}"))))
+
+    squares = column(history_of(ann, "1"), "fragment.square")
+    expect squares.last() == ann.get(path).text_at("square")
+    expect squares[0] == "A0" and Set.of(squares).size == squares.size
+    for i, reply in replies {
+      if reply.end is :status(200) { expect squares.has("B{i}") }
+    }
   })
 }
 

@@ -28,6 +28,14 @@ pub fn with_template(species: Str, take template: Template) -> State {
   state
 }
 
+// Returns a state that has one fragment, as the program stored it before it kept any history.
+pub fn from_before_history(key: (Text, Text), fragment: Fragment) -> State {
+  var state = with_template("wolf", samples.wolf())
+  state.fragments.put(key, fragment)
+  state.count_uses(fragment, 1)
+  state
+}
+
 // Sets the fragment that has this label in "pit", at the time that `is_allowed` gives a change.
 fn State.set(edit self, label: Str, fragment: Fragment?, by: Str = "ann") {
   @set_fragment(("pit", label), fragment, by, Moment.epoch())

@@ -1,0 +1,86 @@
+// The route that lists what has been done to one label.
+import error
+import json { Json }
+import server/http { Request }
+import server/verbs { Verbs }
+import ./access { Volunteer }
+import ./fragments { FragmentView }
+import ./names { Label, label_key, Name }
+import ./paging { Page, Wanted }
+import ./state { Change, database, State }
+
+pub fn add_routes(edit router: http.Router<Text>) {
+  router.read("GET /digs/:dig/fragments/:label/history", list)
+}
+
+type Action = recorded | corrected | removed
+
+// `fragment` is the record just afterward.
+data Entry {
+  version: Int,
+  action: Action,
+  by: Text,
+  by_name: Text = "",
+  at: Moment,
+  fragment: FragmentView?,
+}
+
+Entry is Json { writes_null = true }
+
+fn list(_: Volunteer, request: Request, dig: Name, label: Label, wanted: Wanted) -> Page<Entry> {
+  var page = database.read(request, state => entries(state, (dig, label_key(label)), wanted))
+
+  // An account's name never changes.
+  accounts = database.members()
+  for edit entry in page.items {
+    entry.by_name = accounts.get(entry.by)?.name else panic("an account is never deleted")
+  }
+
+  page
+}
+
+// Returns a page of the history of this dig and label, without the accounts' names.
+fn entries(state: State, key: (Text, Text), wanted: Wanted) -> Page<Entry> {
+  (dig, label) = key
+
+  // A record from before history was kept is shown as if revision 0 had recorded it.
+  original = state.fragment_at(key, 0)
+  if original is none and state.history.count_under(key) == 0 {
+    fail error.not_found("that label has never been used")
+  }
+
+  cursors = paging.Cursors { list: "{dig}_{label}" }
+  shown = cursors.position(wanted)?.to_int()
+  var changes = List<(Int, Change)>()
+  if shown is none and original is some(first) {
+    changes.push((0, Change { by: first.recorded_by, at: first.recorded_at, replaced: none }))
+  }
+
+  for row in state.history.all()
+      .under(key)
+      .after((dig, label, shown else 0))
+      .limit(wanted.limit + 1) {
+    changes.push((row.key().2, row.value()))
+  }
+
+  page = cursors.page(changes, wanted, ((revision, _)) => "{revision}")
+  items = page.items.map(((revision, change)) => {
+    left = state.fragment_at(key, revision)
+    Entry {
+      version: Int(original is not none)
+        + state.history.all().under(key).through((dig, label, revision)).count(),
+      action: if change.replaced is none {
+        :recorded
+      } else if left is none {
+        :removed
+      } else {
+        :corrected
+      },
+      by: change.by,
+      at: change.at,
+      fragment: left.map(fragment => fragments.view(label, fragment)),
+    }
+  })
+
+  Page { items, next: page.next }
+}
