@@ -41,8 +41,9 @@ const max_selections_per_dig = 10_000
 const max_fragments = 500_000
 
 pub type State {
-  pub templates: store.Table<Text, Template> = store.Table(),  // by species
-  pub digs: store.Table<Text, Dig> = store.Table(),            // by name
+  // By species. Only `set_template` changes it.
+  pub readonly templates: store.Table<Text, Template> = store.Table(),
+  pub digs: store.Table<Text, Dig> = store.Table(),  // by name
 
   // By dig and label. Only `set_fragment` changes it.
   pub readonly fragments: store.Table<(Text, Text), Fragment> = store.Table(),
@@ -54,13 +55,17 @@ pub type State {
   // By dig and name.
   pub selections: store.Table<(Text, Text), Selection> = store.Table(),
 
-  // Changes are numbered from 1, across all digs, and this is the latest one's number. So a
+  // Changes to fragments and templates are numbered from 1, and this is the latest number. So a
   // revision names a moment, even if the clock is set back. 0 is when the server began to keep
   // history.
   pub readonly revision: Int = 0,
 
   // By dig, label and revision. Only `set_fragment` adds to it.
   pub readonly history: store.Table<(Text, Text, Int), Change> = store.Table(),
+
+  // By species, and the revision that replaced it. Each is kept even if no report uses it yet,
+  // since one may be counting with it.
+  past_templates: store.Table<(Text, Int), Template> = store.Table(),
 }
 
 pub State is store.Tables
@@ -94,6 +99,26 @@ pub fn State.all_fit(self, species: Str, template: Template) -> Bool {
   }
 
   true
+}
+
+// Adds or replaces a species' template.
+pub fn State.set_template(edit self, species: Str, template: Template) {
+  if @templates.get(species) is some(replaced) {
+    if replaced == template { return }
+
+    @revision += 1
+    @past_templates.insert((species, @revision), replaced)
+  }
+
+  @templates.put(species, template)
+}
+
+// Returns the template that a species had just after that revision. It has to have had one.
+pub fn State.template_at(self, species: Str, revision: Int) -> Template {
+  later = @past_templates.all().under(species).after((species, revision))
+  for next in later.limit(1) { return next.value() }
+
+  @templates.get(species) else panic("a template is never removed")
 }
 
 // Adds or replaces the fragment that has this dig and label, or removes it if `fragment` is none,
@@ -167,7 +192,8 @@ pub State is saved_state.Stored {
   // No route can break one that has a `proved require`.
   fn rules(before: State, after: State, edit tx: Tx) {
     // A new table won't compile until it's listed here.
-    State { templates, digs, fragments, uses: _, selections, revision, history } = after
+    State { templates, digs, fragments, uses: _, selections, revision, history, past_templates } =
+      after
     is_curator = tx.role >= Role.curator.rank
 
     by_curator = templates.all_changes(before.templates, (_, _, _) => is_curator)
@@ -180,6 +206,20 @@ pub State is saved_state.Stored {
 
     kept_none_stranded = tx.keeps_rule("a template keeps what its fragments name", none_stranded)
     proved require kept_none_stranded
+
+    past_kept = templates.all_changes(before.templates, (species, replaced, _) => {
+      replaced is none
+        or (past_templates.has((species, revision))
+          and not before.past_templates.has((species, revision)))
+    })
+      and past_templates.all_changes(before.past_templates, ((species, number), old_row, new) => {
+        old_row is none
+          and number == revision > before.revision
+          and new == before.templates.get(species)
+      })
+
+    kept_past = tx.keeps_rule("a template that's replaced is kept, as it was", past_kept)
+    proved require kept_past
 
     digs_kept = digs.all_changes(before.digs, (_, old_dig, _) => is_curator and old_dig is none)
     kept_digs = tx.keeps_rule("only a curator opens a dig, and it's never removed", digs_kept)

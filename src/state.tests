@@ -83,10 +83,7 @@ fn may_revise(revise: fn(edit List<skeleton.Bone>)) -> Bool {
   Template { ages, bones } = samples.wolf()
   var revised = bones
   revise(edit revised)
-  is_allowed("cy", :curator, state => state.templates.put("wolf", Template {
-    ages,
-    bones: revised,
-  }))
+  is_allowed("cy", :curator, state => state.set_template("wolf", Template { ages, bones: revised }))
 }
 
 test "a template keeps what its fragments name" {
@@ -94,6 +91,38 @@ test "a template keeps what its fragments name" {
   expect may_revise(bones => bones.reverse())
   expect not may_revise(bones => _ = bones.remove(0))
   expect not is_allowed("cy", :curator, state => state.templates.remove("wolf"))
+}
+
+// Returns the wolf's template with only its first bones.
+fn wolf_with(bone_count: Int) -> Template {
+  Template { ages: samples.wolf().ages, bones: samples.wolf().bones[..bone_count] }
+}
+
+// Returns whether Cy may revise the wolf's template, and leave these rows among the past ones.
+fn may_leave_templates(rewrite: fn(edit store.Table<(Text, Int), Template>)) -> Bool {
+  is_allowed("cy", :curator, state => {
+    state.set_template("wolf", wolf_with(1))
+    rewrite(edit state.past_templates)
+  })
+}
+
+test "a template that's replaced is kept, as it was" {
+  expect may_leave_templates(past => past.put(("wolf", 2), samples.wolf()))
+  expect not may_leave_templates(past => past.remove(("wolf", 2)))
+  expect not may_leave_templates(past => past.put(("wolf", 2), wolf_with(2)))
+  expect not may_leave_templates(past => past.put(("wolf", 1), samples.wolf()))
+  expect not may_leave_templates(past => past.put(("fox", 2), samples.wolf()))
+}
+
+test "a template can be read as it was at any revision, and isn't kept again if it's unchanged" {
+  var state = with_template("wolf", wolf_with(1))
+  state.set_template("wolf", wolf_with(2))
+  for bone_count in [4, 3] { state.set_template("wolf-dog", wolf_with(bone_count)) }
+  for bone_count in [2, 3] { state.set_template("wolf", wolf_with(bone_count)) }
+
+  expect state.past_templates.size() == 3
+  expect [0, 1, 2, 3].map(revision => state.template_at("wolf", revision).bones.size)
+    == [1, 2, 2, 3]
 }
 
 test "only its author or a curator changes a fragment" {

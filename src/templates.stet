@@ -39,7 +39,7 @@ fn define(caller: Curator, request: Request, species: Name, template: Template) 
     }
 
     status: u16 = if state.templates.has(species) { 200 } else { 201 }
-    state.templates.put(species, template)
+    state.set_template(species, template)
     http.json_of(status, template)
   })
 }
