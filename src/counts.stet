@@ -24,13 +24,18 @@ pub fn add_routes(edit router: http.Router<Text>) {
 }
 
 // No animal is of two species, so `animals` is the sum of theirs.
-data Report is Json { animals: Int, fragment_count: Int, species: List<SpeciesReport> }
+pub data Report is Json { animals: Int, fragment_count: Int, species: List<SpeciesReport> }
 
-data SpeciesReport { species: Text, animals: Int, fragment_count: Int, evidence: List<Evidence> }
+pub data SpeciesReport {
+  species: Text,
+  animals: Int,
+  fragment_count: Int,
+  evidence: List<Evidence>,
+}
 
 // These fragments show that this many animals died at an age from `youngest` through `oldest`.
 // With no `repeated`, it's one fragment that shows one animal.
-data Evidence {
+pub data Evidence {
   animals: Int,
   youngest: Name,
   oldest: Name,
@@ -39,25 +44,27 @@ data Evidence {
 }
 
 // A zone that all of the fragments have, and how many of it one body has.
-data Repeated { bone: Name, zone: Name, side: Side?, per_body: Int }
+pub data Repeated { bone: Name, zone: Name, side: Side?, per_body: Int }
 
 data Only is http.Query { species: Name? }
 
 fn count(_: Volunteer, request: Request, dig: Name, name: Name, only: Only) -> Report {
   database.read(request, state => {
-    selection = selections.find(state, dig, name)
-    if only.species is some(species) and not state.templates.has(species) {
-      fail error.new(422, "that species has no template", code: "unknown_species")
-    }
-
-    report_on(state, Scope { dig, selection, only: only.species }) catch _ {
-      panic("a stored fragment fits its template")
-    }
+    count_in(state, Scope { dig, selection: selections.find(state, dig, name), only: only.species })
   })
 }
 
 // What's to be counted. With no `only`, that's every species.
-data Scope { dig: Text, selection: Selection, only: Name? }
+pub data Scope { dig: Text, selection: Selection, only: Name? }
+
+// Fails with 422 if the one species to count has no template.
+pub fn count_in(state: State, scope: Scope) -> Report {
+  if scope.only is some(species) and not state.templates.has(species) {
+    fail error.new(422, "that species has no template", code: "unknown_species")
+  }
+
+  report_on(state, scope) catch _ { panic("a stored fragment fits its template") }
+}
 
 // A stored fragment names something that its species' template lacks.
 type Stranded {}

@@ -15,6 +15,7 @@ import ./counts
 import ./digs
 import ./fragments
 import ./history
+import ./reports
 import ./selections
 import ./state { database }
 import ./templates
@@ -27,6 +28,7 @@ fn add_routes(edit router: http.Router<Text>) {
   history.add_routes(edit router)
   selections.add_routes(edit router)
   counts.add_routes(edit router)
+  reports.add_routes(edit router)
   router.health("/healthz", () => true)
 }
 

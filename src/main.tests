@@ -529,6 +529,67 @@ test "a count includes every find that was acknowledged before it, while others 
   })
 }
 
+// Asks for a report of the selection "all". `more` is any further fields.
+fn keep(by: TestClient, name: Str, more: Str = "") -> Reply {
+  by.post("/digs/pit/reports", "\{\"name\":\"{name}\",\"selection\":\"all\"{more}}")
+}
+
+test "a report keeps a selection's count, or that of one species" with scenarios {
+  with_pit(ann => {
+    boss = log_in("boss")
+    expect boss.put("/templates/coyote", wolf_json).status() == 201
+    expect select(ann, everywhere).status() == 201 and record(ann, find_json("1")).status() == 201
+    (whole, coyotes) = (keep(boss, "whole"), keep(boss, "coyotes", `,"species":"coyote"`))
+    kept = `"kept_by":` + whole.json_at("kept_by") + `,"kept_at":` + whole.json_at("kept_at")
+    expect whole.status() == 201
+    expect whole.body
+      == `{"name":"whole","selection":"all","areas":[{"from":"A0","to":"ZZZ99999"}],`
+        + kept
+        + `,"count":`
+        + count(ann, "all").body
+        + "}"
+    expect coyotes.text_at("species") == "coyote" and coyotes.int_at("count.animals") == 0
+    expect ann.get("/digs/pit/reports/whole").body == whole.body
+
+    first = ann.get("/digs/pit/reports?limit=1")
+    expect column(first, "species") == ["coyote"]
+    expect ann.get("/digs/pit/reports?from={first.text_at("next")}").json_at("items")
+      == `[{"name":"whole","selection":"all",` + kept + `,"animals":1}]`
+
+    expect keep(boss, "Whole").status() == 400
+    expect boss.delete("/digs/pit/reports/whole").status() == 405
+    expect boss.post("/digs/cave/reports", `{"name":"a","selection":"all"}`).status() == 404
+    for path in ["cave/reports", "cave/reports/whole", "pit/reports/half"] {
+      expect ann.get("/digs/{path}").status() == 404
+    }
+  })
+}
+
+test "when two curators keep a report of one name at once, it's kept once" with scenarios {
+  with_pit(ann => {
+    expect select(ann, everywhere).status() == 201
+    curators = [log_in("boss"), member("cy", :curator)]
+    replies = simulate(only: [], () => tasks.map_index(2, i => keep(curators[i], "a")))
+    expect replies.map(reply => reply.status()).sorted() == [201, 409]
+    expect replies.any(reply => reply.body == ann.get("/digs/pit/reports/a").body)
+  })
+}
+
+test "whatever fails, a report is kept whole or not at all, and a retry gets it" with scenarios {
+  with_pit(ann => {
+    expect select(ann, everywhere).status() == 201 and record(ann, find_json("1")).status() == 201
+    boss = log_in("boss").with_header("idempotency-key", "key-1")
+    first = simulate(() => keep(boss, "a"))
+    if first.end is :status(201) { expect ann.get("/digs/pit/reports/a").body == first.body }
+
+    retried = keep(boss, "a")
+    expect retried.status() == 201 and retried.int_at("count.animals") == 1
+    expect ann.get("/digs/pit/reports/a").body == retried.body
+    expect ann.delete("/digs/pit/selections/all").status() == 204
+    expect keep(boss, "a").body == retried.body
+  })
+}
+
 // Returns the fields that a volunteer sends for an entry, without its label or any braces.
 fn fields_of(entry: Entry) -> Text {
   seen = json.encode(entry.seen)
@@ -695,12 +756,15 @@ fn set_up_dig(name: Str) -> Customer {
     + `"areas":[{"from":"A1","to":"B2","min_depth_cm":0,"max_depth_cm":9}]}`
   expect volunteer.post("{dig}/selections", wider).status() == 201
   expect volunteer.get("{dig}/selections/all/count").status() == 200
+  kept = json.object().put("name", "season").put("selection", "all").put("species", species)
+  expect curator.post("{dig}/reports", kept.finish()).status() == 201
   Customer {
     people: [curator, volunteer, newcomer],
     refused: [
       (newcomer, "/* except /join /login /logout /me/password /healthz"),
       (volunteer, "PUT /templates/*"),
       (volunteer, "POST /digs"),
+      (volunteer, "POST /digs/:dig/reports"),
       (volunteer, "/members/*"),
     ],
   }

@@ -35,7 +35,20 @@ pub fn Selection.has(self, fragment: Fragment) -> Bool {
   grid.covers(@areas, fragment.square, fragment.depth_cm)
 }
 
+// A count that was kept. Its fragments and templates are the ones at `revision`, so it needs no
+// copy of them. With no `species`, it counted them all.
+pub data KeptReport {
+  selection: Name,
+  areas: Areas,
+  species: Name?,
+  revision: Int,
+  animals: Int,
+  kept_by: Text,
+  kept_at: Moment,
+}
+
 const max_selections_per_dig = 10_000
+const max_reports_per_dig = 1_000
 
 // Far more than most digs yield. It keeps the slowest count inside a request's 30 s.
 const max_fragments = 500_000
@@ -66,6 +79,10 @@ pub type State {
   // By species, and the revision that replaced it. Each is kept even if no report uses it yet,
   // since one may be counting with it.
   past_templates: store.Table<(Text, Int), Template> = store.Table(),
+
+  // By dig and name. A count is the JSON that was sent, and is kept apart since it can be large.
+  pub reports: store.Table<(Text, Text), KeptReport> = store.Table(),
+  pub report_counts: store.Table<(Text, Text), Text> = store.Table(),
 }
 
 pub State is store.Tables
@@ -192,8 +209,19 @@ pub State is saved_state.Stored {
   // No route can break one that has a `proved require`.
   fn rules(before: State, after: State, edit tx: Tx) {
     // A new table won't compile until it's listed here.
-    State { templates, digs, fragments, uses: _, selections, revision, history, past_templates } =
-      after
+    State {
+      templates,
+      digs,
+      fragments,
+      uses: _,
+      selections,
+      revision,
+      history,
+      past_templates,
+      reports,
+      report_counts,
+    } = after
+
     is_curator = tx.role >= Role.curator.rank
 
     by_curator = templates.all_changes(before.templates, (_, _, _) => is_curator)
@@ -298,6 +326,31 @@ pub State is saved_state.Stored {
       "the number of selections is limited",
       has_room,
       message: "The dig can't hold any more selections.",
+    )
+
+    reports_fixed = reports.all_changes(before.reports, (key, old_report, _) => {
+      is_curator and old_report is none and report_counts.has(key)
+    })
+      and report_counts.all_changes(before.report_counts, (key, old_count, _) => {
+        old_count is none and reports.has(key) and not before.reports.has(key)
+      })
+
+    kept_reports =
+      tx.keeps_rule("only a curator keeps a report, and it never changes", reports_fixed)
+    proved require kept_reports
+
+    // What a later revision holds could still change.
+    tx.guard_rule(
+      "a report is of a revision that has been reached",
+      reports.all_new_values(before.reports, it => it.revision, it => it <= revision),
+    )
+
+    tx.guard_rule(
+      "the number of reports is limited",
+      reports.all_changes(before.reports, ((dig, _), _, _) => {
+        reports.count_under(dig) <= max_reports_per_dig
+      }),
+      message: "The dig can't hold any more reports.",
     )
 
     // A change hasn't time to read every row, so this is proved and never runs.

@@ -41,11 +41,30 @@ fn State.set(edit self, label: Str, fragment: Fragment?, by: Str = "ann") {
   @set_fragment(("pit", label), fragment, by, Moment.epoch())
 }
 
-// Returns whether the rules let this member make this edit, when Ann has recorded one wolf's femur.
+fn report_at(revision: Int) -> KeptReport {
+  KeptReport {
+    selection: "a1",
+    areas: anns_selection().areas,
+    species: none,
+    revision,
+    animals: 1,
+    kept_by: "cy",
+    kept_at: Moment.epoch(),
+  }
+}
+
+fn State.keep(edit self, name: Str, revision: Int = 1) {
+  @reports.put(("pit", name), report_at(revision))
+  @report_counts.put(("pit", name), "\{}")
+}
+
+// Returns whether the rules let this member make this edit, when Ann has recorded one wolf's femur
+// and there's a report of it.
 fn is_allowed(user_id: Str, role: Role, make_edit: fn(edit State)) -> Bool {
   var before = with_template("wolf", samples.wolf())
   before.set("1", fragment_of("wolf", "femur"))
   before.selections.put(("pit", "a1"), anns_selection())
+  before.keep("first")
   var after = copy before, tx = saved_state.fake_tx(user_id, Moment.epoch(), role.rank)
   make_edit(edit after)
   saved_state.run_rules(before, after, edit tx)
@@ -203,6 +222,32 @@ fn may_save_selections(count: Int) -> Bool {
 
 test "a dig has at most 10,000 selections" {
   expect may_save_selections(9_999) and not may_save_selections(10_000)
+}
+
+test "only a curator keeps a report, and it never changes" {
+  expect is_allowed("cy", :curator, state => state.keep("second"))
+  expect not is_allowed("ann", :volunteer, state => state.keep("second"))
+  expect not is_allowed("cy", :curator, state => state.keep("first", revision: 0))
+  expect not is_allowed("cy", :curator, state => state.reports.remove(("pit", "first")))
+  expect not is_allowed("cy", :curator, state => state.report_counts.remove(("pit", "first")))
+  expect not is_allowed("cy", :curator, state => state.report_counts.put(("pit", "first"), "[]"))
+  expect not is_allowed("cy", :curator, state => state.reports.put(("pit", "second"), report_at(1)))
+  expect not is_allowed("cy", :curator, state => state.report_counts.put(("pit", "second"), "[]"))
+}
+
+test "a report is of a revision that has been reached" {
+  expect is_allowed("cy", :curator, state => state.keep("second", revision: 0))
+  expect not is_allowed("cy", :curator, state => state.keep("second", revision: 2))
+}
+
+fn may_keep_reports(count: Int) -> Bool {
+  is_allowed("cy", :curator, state => {
+    for i in 0..count { state.keep("{i}") }
+  })
+}
+
+test "a dig has at most 1,000 reports" {
+  expect may_keep_reports(999) and not may_keep_reports(1_000)
 }
 
 test "the tally agrees with a recount after each find, correction and removal" (seed: u64) {
