@@ -15,6 +15,7 @@ import ./counts
 import ./digs
 import ./fragments
 import ./history
+import ./report_checks
 import ./reports
 import ./selections
 import ./state { database }
@@ -29,6 +30,7 @@ fn add_routes(edit router: http.Router<Text>) {
   selections.add_routes(edit router)
   counts.add_routes(edit router)
   reports.add_routes(edit router)
+  report_checks.add_routes(edit router)
   router.health("/healthz", () => true)
 }
 

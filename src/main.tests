@@ -590,6 +590,134 @@ test "whatever fails, a report is kept whole or not at all, and a retry gets it"
   })
 }
 
+const dire_wolf = `{"ages":["pup","yearling","adult"],"bones":[`
+  + `{"name":"femur","left":1,"right":1,"zones":["head","shaft","knee"],"stages":[`
+  + `{"name":"unfused","youngest":"pup","oldest":"yearling"},`
+  + `{"name":"fused","youngest":"adult","oldest":"adult"}]},`
+  + `{"name":"atlas","midline":1,"zones":["dorsal-arch","left-wing","right-wing"]}]}`
+
+const dire_femur = `"species":"dire-wolf","bone":"femur",`
+const hc_1 = dire_femur + `"side":"left","zones":["head"],"stage":"fused"`
+const hc_2 = dire_femur + `"side":"left","zones":["head","shaft"],"stage":"fused"`
+const hc_3 = dire_femur + `"zones":["knee"],"stage":"unfused"`
+const dire_atlas = `"species":"dire-wolf","bone":"atlas"`
+
+const north_count = `{"animals":3,"fragment_count":3,"species":[`
+  + `{"species":"dire-wolf","animals":3,"fragment_count":3,"evidence":[`
+  + `{"animals":1,"youngest":"pup","oldest":"yearling","fragments":["HC-3"]},`
+  + `{"animals":2,"youngest":"adult","oldest":"adult",`
+  + `"repeated":{"bone":"femur","zone":"head","side":"left","per_body":1},`
+  + `"fragments":["HC-1","HC-2"]}]}]}`
+
+test "README.md's count stays checkable, whatever happens after it's published" with scenarios {
+  with_pit(ann => {
+    (boss, season, finds) = (log_in("boss"), "/digs/pit/reports/season-1", "/digs/pit/fragments")
+    expect boss.put("/templates/dire-wolf", dire_wolf).status() == 201
+    originals = [
+      record(boss, find_json("HC-1", "B7", 120, hc_1)).body,
+      record(boss, find_json("HC-2", "C7", 135, hc_2)).body,
+      record(boss, find_json("HC-3", "C8", 140, hc_3)).body,
+    ]
+    north =
+      `{"name":"north","areas":[{"from":"A5","to":"D9","min_depth_cm":100,"max_depth_cm":150}]}`
+    expect select(boss, north).status() == 201
+
+    // It's kept once, by a curator.
+    asked = `{"name":"season-1","selection":"north"}`
+    kept = boss.post("/digs/pit/reports", asked)
+    expect kept.status() == 201 and kept.json_at("count") == north_count
+    other = asked.replace("season-1", "season-2")
+    expect ann.post("/digs/pit/reports", other).status() == 403
+    for (body, status, code) in [
+      (copy asked, 409, "name_taken"),
+      (other.replace("north", "south"), 422, "unknown_selection"),
+      (other.replace("}", `,"species":"cat"}`), 422, "unknown_species"),
+    ] {
+      refused = boss.post("/digs/pit/reports", body)
+      expect refused.status() == status and refused.text_at("error") == code
+    }
+
+    listed = ann.get("/digs/pit/reports")
+    expect column(listed, "name") == ["season-1"] and listed.int_at("items.0.animals") == 3
+    expect ann.get("{season}/changes").body == `{"items":[],"next":null}`
+
+    // A correction and a removal lower the count, but not the report's.
+    right = boss.put("{finds}/HC-2", correction("C7", 135, hc_2.replace("left", "right")))
+    expect boss.delete("{finds}/HC-3").status() == 204
+      and count(ann, "north").int_at("animals") == 1
+    expect ann.get(season).body == kept.body
+    expect ann.get("{season}/fragments").json_at("items") == "[{originals.join(",")}]"
+    expect ann.get("{season}/changes").json_at("items")
+      == `[{"label":"HC-2","then":`
+        + originals[1]
+        + `,"now":`
+        + right.body
+        + "},"
+        + `{"label":"HC-3","then":`
+        + originals[2]
+        + `,"now":null}]`
+
+    // The history has them, and nothing that was refused.
+    removed = history_of(ann, "hc-3")
+    expect column(removed, "action") == ["recorded", "removed"]
+    expect column(removed, "by_name") == ["boss", "boss"]
+      and column(removed, "version") == ["1", "2"]
+    expect removed.json_at("items.1.fragment") == "null"
+    expect boss.put("{finds}/HC-2", correction(what: hc_2.replace("shaft", "tail"))).status() == 422
+    expect ann.delete("{finds}/HC-2").status() == 403
+    expect history_of(ann, "HC-2").int_at("items.size") == 2
+    expect history_of(ann, "HC-9").status() == 404
+
+    // Past records don't block a revision, and keep what it drops.
+    used = ann.get("/templates/dire-wolf").body
+    unfused = `{"name":"unfused","youngest":"pup","oldest":"yearling"},`
+    revised = dire_wolf.replace(`,"knee"`, "").replace(unfused, "")
+    expect boss.put("/templates/dire-wolf", revised).status() == 200
+    expect ann.get("{season}/templates/dire-wolf").body == used
+    expect ann.get("{season}/templates/wolf").status() == 404
+    expect history_of(ann, "HC-3").json_at("items.0.fragment") == originals[2]
+    expect ann.get("{season}/fragments").json_at("items.2") == originals[2]
+
+    // A label is used again, and a new find is moved into the areas.
+    atlas = record(ann, find_json("hc-3", "Z1", 5, dire_atlas))
+    reused = history_of(ann, "HC-3")
+    expect reused.int_at("items.2.version") == 3 and reused.text_at("items.2.action") == "recorded"
+    expect reused.text_at("items.2.by_name") == "ann"
+    expect record(ann, find_json("HC-4", "Z1", 5, dire_atlas)).status() == 201
+    changes = ann.get("{season}/changes")
+    expect column(changes, "label") == ["HC-2", "HC-3"]
+    expect changes.json_at("items.1.then") == originals[2]
+      and changes.json_at("items.1.now") == atlas.body
+    expect boss.put("{finds}/HC-4", correction("B7", 120, dire_atlas)).status() == 200
+    expect ann.get("{season}/changes").json_at("items.2.then") == "null"
+    moved = history_of(ann, "HC-4")
+    expect moved.text_at("items.1.by_name") == "boss"
+    expect moved.text_at("items.1.fragment.recorded_by") == atlas.text_at("recorded_by")
+
+    // A record that's put back as it was is no longer a change.
+    expect boss.put("{finds}/HC-1", correction("B7", 121, hc_1)).status() == 200
+    expect column(ann.get("{season}/changes"), "label") == ["HC-1", "HC-2", "HC-3", "HC-4"]
+    expect boss.put("{finds}/HC-1", correction("B7", 120, hc_1)).status() == 200
+    expect column(ann.get("{season}/changes"), "label") == ["HC-2", "HC-3", "HC-4"]
+    first = ann.get("{finds}/HC-1/history?limit=2")
+    second = ann.get("{finds}/HC-1/history?limit=2&from={first.text_at("next")}")
+    expect column(first, "version") == ["1", "2"] and column(second, "version") == ["3"]
+    expect second.json_at("next") == "null"
+
+    // The report outlasts its selection, and a restart.
+    expect boss.delete("/digs/pit/selections/north").status() == 204
+    expect select(boss, `{"name":"north","areas":[{"from":"Z1"}]}`).status() == 201
+    kill()
+    start([])
+    expect ann.get(season).body == kept.body
+    expect column(ann.get("{season}/changes"), "label") == ["HC-2", "HC-3", "HC-4"]
+    for part in ["fragments", "changes", "templates/dire-wolf"] {
+      expect ann.get("/digs/pit/reports/season-2/{part}").status() == 404
+      expect ann.get("/digs/cave/reports/season-1/{part}").status() == 404
+    }
+  })
+}
+
 // Returns the fields that a volunteer sends for an entry, without its label or any braces.
 fn fields_of(entry: Entry) -> Text {
   seen = json.encode(entry.seen)
@@ -758,6 +886,8 @@ fn set_up_dig(name: Str) -> Customer {
   expect volunteer.get("{dig}/selections/all/count").status() == 200
   kept = json.object().put("name", "season").put("selection", "all").put("species", species)
   expect curator.post("{dig}/reports", kept.finish()).status() == 201
+  expect volunteer.put("{dig}/fragments/{name}", correction(what: what)).status() == 200
+  expect volunteer.get("{dig}/reports/season/templates/{species}").status() == 200
   Customer {
     people: [curator, volunteer, newcomer],
     refused: [

@@ -83,11 +83,11 @@ fn draft_of(state: State, dig: Str, new: NewReport) -> Draft {
 }
 
 // Fails with 404 if the dig has no such report.
-fn find(state: State, dig: Str, name: Str) -> KeptReport {
+pub fn find(state: State, dig: Str, name: Str) -> KeptReport {
   state.reports.get((dig, name)) else fail error.not_found("there's no such report")
 }
 
-fn count_of(state: State, dig: Str, name: Str) -> RawJson {
+pub fn count_of(state: State, dig: Str, name: Str) -> RawJson {
   text = state.report_counts.get((dig, name)) else panic("a report is saved with its count")
   RawJson.read_json(text) else panic("a count is saved as JSON")
 }
