@@ -797,37 +797,40 @@ test "finds, corrections, removals and revisions go as they do in a notebook" (s
   })
 }
 
-// Reads a selection's labels in pages of two.
-fn paged_labels(client: TestClient, path: Str) -> List<Text> {
-  var labels = List<Text>(), from = ""
+// Reads a list in pages of two.
+fn paged(client: TestClient, path: Str) -> List<json.Doc> {
+  var items = List<json.Doc>(), from = ""
   loop {
-    page = client.get("{path}/fragments?limit=2&from={from}")
-    for i in 0..page.int_at("items.size") { labels.push(page.text_at("items.{i}.label")) }
+    page = client.get("{path}?limit=2&from={from}")
+    expect page.int_at("items.size") <= 2
+    for i in 0..page.int_at("items.size") { items.push(json.parse(page.json_at("items.{i}"))) }
 
-    if page.json_at("next") == "null" { return labels }
+    if page.json_at("next") == "null" { return items }
     from = page.text_at("next")
   }
 }
 
 // Expects the reply to be the count of just these entries, with evidence that's enough by itself.
-fn expect_count(counted: Reply, entries: [Entry], book: Notebook) {
+// `under` is the path to the count, if it's only part of the reply.
+fn expect_count(counted: Reply, entries: [Entry], book: Notebook, under: Str = "") {
   present = species_names.filter(species => entries.any(entry => entry.species == species))
-  expect counted.int_at("species.size") == present.size
+  expect counted.int_at("{under}species.size") == present.size
   var total = 0
   for at, species in present {
     (template, own) = (book.templates[species], entries.filter(entry => entry.species == species))
     animals = notebook.animals_among(template, own, template.ages)
-    expect counted.text_at("species.{at}.species") == species
-    expect counted.int_at("species.{at}.animals") == animals
-    expect counted.int_at("species.{at}.fragment_count") == own.size
+    expect counted.text_at("{under}species.{at}.species") == species
+    expect counted.int_at("{under}species.{at}.animals") == animals
+    expect counted.int_at("{under}species.{at}.fragment_count") == own.size
 
-    evidence = counted.json_at("species.{at}.evidence")
+    evidence = counted.json_at("{under}species.{at}.evidence")
     listed = own.filter(entry => evidence.contains(json.quote(entry.label)))
     expect notebook.animals_among(template, listed, template.ages) == animals
     total += animals
   }
 
-  expect counted.int_at("animals") == total and counted.int_at("fragment_count") == entries.size
+  expect counted.int_at("{under}animals") == total
+    and counted.int_at("{under}fragment_count") == entries.size
 }
 
 data SentSelection is json.Json { name: Text, areas: List<Area>, combines: List<Text> }
@@ -851,12 +854,135 @@ test "selections and their combinations are listed and counted as in a notebook"
         saved[name] = areas.flat_map(notebook.places_in) + combines.flat_map(other => saved[other])
 
         (path, entries) = ("/digs/{dig}/selections/{name}", book.entries_at(dig, saved[name]))
-        expect paged_labels(ann, path) == entries.map(entry => entry.label).sorted()
+        expect paged(ann, "{path}/fragments").map(item => copy item.at("label").text())
+          == entries.map(entry => entry.label).sorted()
         expect_count(ann.get("{path}/count"), entries, book)
         wolves = entries.filter(entry => entry.species == "wolf")
         expect_count(ann.get("{path}/count?species=wolf"), wolves, book)
       }
     }
+  })
+}
+
+fn expect_record(shown: json.Node, expected: Entry?) {
+  if expected is some(entry) {
+    expect shown.json()
+      .starts_with("\{\"label\":\"{entry.label}\",{fields_of(entry)},\"recorded_by\"")
+  } else {
+    expect shown.json() == "null"
+  }
+}
+
+fn expect_histories(client: TestClient, dig: Str, book: Notebook) {
+  for label in notebook.labels {
+    path = "/digs/{dig}/fragments/{label}/history"
+    lines = book.log.filter(line => line.dig == dig and line.label == label)
+    if lines.is_empty() {
+      expect client.get(path).status() == 404
+      continue
+    }
+
+    items = paged(client, path)
+    expect items.size == lines.size
+    for at, item in items {
+      expect item.at("version").int() == at + 1 and item.at("action").text() == lines[at].action
+      expect item.at("by_name").text() == lines[at].by.name
+      expect_record(item.at("fragment"), lines[at].left)
+    }
+  }
+}
+
+fn expect_report(client: TestClient, path: Str, published: notebook.Published, book: Notebook) {
+  entries =
+    published.book.entries.filter(entry => published.has(entry)).sorted_by(it => it.label[..])
+  expect_count(client.get(path), entries, published.book, under: "count.")
+  listed = paged(client, "{path}/fragments")
+  expect listed.size == entries.size
+  for at, item in listed { expect_record(item.root(), entries[at]) }
+
+  for species in species_names {
+    used = client.get("{path}/templates/{species}")
+    if entries.any(entry => entry.species == species) {
+      expect used.body == json.encode(published.book.templates[species])
+    } else {
+      expect used.status() == 404
+    }
+  }
+
+  (changes, labels) = (paged(client, "{path}/changes"), published.changed_labels(book))
+  expect changes.size == labels.size
+  for at, label in labels {
+    expect changes[at].at("label").text() == label
+    expect_record(changes[at].at("then"), published.book.entry(published.dig, label))
+    expect_record(changes[at].at("now"), book.entry(published.dig, label))
+  }
+}
+
+data SentReport is json.Json { name: Text, selection: Text, species: Text? }
+
+test "histories and reports are as in a notebook, and in copies of it" (seed: u64) with scenarios {
+  set_time_limit(5m)
+  with_notebook((clients, book) => {
+    var rng = random.new(seed), kept = List<(Text, Text, notebook.Published)>()
+    (ann, boss) = (clients[0], clients[2])
+    for name in ["a", "b", "c", "d"] {
+      for _ in 0..20 {
+        change_both(clients, edit book, edit rng)
+        scenarios.move_clock(1s)
+      }
+
+      dig = dig_names[Int(rng.below(4) == 0)]
+      areas = List.filled_by(3, _ => draw_area(edit rng))
+      species: Text? = species_names.get(rng.below(4))
+      selection = json.encode(SentSelection { name, areas, combines: [] })
+      expect ann.post("/digs/{dig}/selections", selection).status() == 201
+      reply =
+        boss.post("/digs/{dig}/reports", json.encode(SentReport { name, selection: name, species }))
+      places = areas.flat_map(notebook.places_in)
+      kept.push(
+        (
+          "/digs/{dig}/reports/{name}",
+          reply.body,
+          notebook.Published { book, dig, places, species },
+        )
+      )
+    }
+
+    kill()
+    start([])
+    for dig in dig_names { expect_histories(ann, dig, book) }
+    for (path, body, published) in kept {
+      expect ann.get(path).body == body
+      expect_report(ann, path, published, book)
+    }
+  })
+}
+
+test "a report is of one moment, while others record, remove and revise" with scenarios {
+  with_pit(ann => {
+    (boss, path) = (log_in("boss"), "/digs/pit/reports/a")
+    expect select(ann, everywhere).status() == 201
+    for label in ["1", "2", "3"] { expect record(ann, find_json(label)).status() == 201 }
+
+    two_a_side = wolf_json.replace(`"femur","left":1`, `"femur","left":2`)
+    statuses = simulate(only: [], () => tasks.map_index(4, i => match i {
+      0 => record(ann, find_json("4")).status()
+      1 => ann.delete("/digs/pit/fragments/1").status()
+      2 => boss.put("/templates/wolf", two_a_side).status()
+      else => keep(boss, "a").status()
+    }))
+
+    expect statuses == [201, 204, 200, 201]
+    (kept, labels) = (ann.get(path), column(ann.get("{path}/fragments"), "label"))
+    per_body = ann.get("{path}/templates/wolf").int_at("bones.0.left")
+    expect kept.int_at("count.fragment_count") == labels.size
+    expect kept.int_at("count.animals") == labels.size.ceil_div(per_body)
+    evidence = json.decode<List<Text>>(kept.json_at("count.species.0.evidence.0.fragments"))
+    expect evidence.all(label => labels.has(label))
+
+    // Whatever it missed is among its changes.
+    changed = column(ann.get("{path}/changes"), "label")
+    expect changed.has("1") == labels.has("1") and changed.has("4") != labels.has("4")
   })
 }
 

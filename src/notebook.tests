@@ -19,10 +19,18 @@ pub data Entry {
   species: Text,
   place: Place,
   seen: Description,
+  recorded_on_line: Int = 0,  // This stands for the time that it was first recorded.
 }
 
+// An accepted change, with the record just afterward.
+pub data Line { dig: Text, label: Text, action: Text, by: Person, left: Entry? }
+
 // Each method that changes it returns the status that the server should send.
-pub data Notebook { templates: Map<Text, Template> = Map(), entries: List<Entry> = [] }
+pub data Notebook {
+  templates: Map<Text, Template> = Map(),
+  entries: List<Entry> = [],
+  log: List<Line> = [],
+}
 
 pub fn Notebook.define(edit self, by: Person, species: Str, template: Template) -> Int {
   if by != :boss { return 403 }
@@ -37,7 +45,9 @@ pub fn Notebook.record(edit self, entry: Entry) -> Int {
   if not @accepts(entry) { return 422 }
   if @position_of(entry) is not none { return 409 }
 
-  @entries.push(entry)
+  recorded = Entry { ..entry, recorded_on_line: @log.size }
+  @entries.push(recorded)
+  @write_line(entry, "recorded", recorded)
   201
 }
 
@@ -47,7 +57,10 @@ pub fn Notebook.correct(edit self, entry: Entry) -> Int {
   if entry.author != :boss and entry.author != @entries[at].author { return 403 }
   if not @accepts(entry) { return 422 }
 
-  @entries[at] = Entry { ..entry, author: @entries[at].author }
+  Entry { author, recorded_on_line, .. } = @entries[at]
+  corrected = Entry { ..entry, author, recorded_on_line }
+  @entries[at] = corrected
+  @write_line(entry, "corrected", corrected)
   200
 }
 
@@ -56,7 +69,16 @@ pub fn Notebook.remove(edit self, entry: Entry) -> Int {
   if entry.author != :boss and entry.author != @entries[at].author { return 403 }
 
   _ = @entries.remove(at)
+  @write_line(entry, "removed", none)
   204
+}
+
+fn Notebook.write_line(edit self, asked: Entry, action: Str, left: Entry?) {
+  @log.push(Line { dig: asked.dig, label: asked.label, action, by: asked.author, left })
+}
+
+pub fn Notebook.entry(self, dig: Str, label: Str) -> Entry? {
+  @entries.first_where(it => it.dig == dig and it.label == label)
 }
 
 fn Notebook.position_of(self, entry: Entry) -> Int? {
@@ -147,10 +169,30 @@ fn ages_of(template: Template, seen: Description) -> List<Name> {
   [template.ages[0], template.ages[template.ages.size - 1]]
 }
 
+// ## Reports
+
+// A report is a copy of the whole notebook.
+pub data Published { book: Notebook, dig: Text, places: List<Place>, species: Text? }
+
+pub fn Published.has(self, record: Entry?) -> Bool {
+  record is some(entry)
+    and entry.dig == @dig
+    and @places.has(entry.place)
+    and (@species else entry.species) == entry.species
+}
+
+pub fn Published.changed_labels(self, later: Notebook) -> List<Text> {
+  labels.filter(label => {
+    (then, now) = (@book.entry(@dig, label), later.entry(@dig, label))
+    then != now and (@has(then) or @has(now))
+  })
+}
+
 // ## Drawing requests
 // There are few of each thing, so that requests often meet.
 
 pub const dig_names: List<Text> = ["pit", "pit-2"]
+pub const labels = List.filled_by(8, i => "HC-{i}")
 pub const species_names: List<Text> = ["wolf", "wolf-dog"]
 
 fn draw_one<T: Copy + Owned>(edit rng: Rng, choices: [T]) -> T { choices[rng.below(choices.size)] }
@@ -190,7 +232,7 @@ pub fn draw_entry(edit rng: Rng) -> Entry {
 
   Entry {
     dig: dig_names[Int(rng.below(4) == 0)],
-    label: "HC-{rng.below(8)}",
+    label: draw_one(edit rng, labels),
     author: draw_one(edit rng, Person.all),
     species: species_names[Int(rng.below(3) == 0)],
     place: Place { square: draw_square(edit rng), depth_cm: rng.below(3) - 1 },
