@@ -1,9 +1,12 @@
 #!/bin/sh
-# Runs test/largest.py with as many fragments as a server can hold, which takes some minutes.
+# Runs two scripts with as many fragments as a server can hold, which takes some minutes for each.
 # It needs the built program's full path in PROGRAM, and a free port in PORT.
 set -e
-script="$(cd "$(dirname "$0")/../test" && pwd)/largest.py"
+tests="$(cd "$(dirname "$0")/../test" && pwd)"
 folder="$(mktemp -d)"
 trap 'rm -rf "$folder"' EXIT
-cd "$folder"
-FRAGMENTS=500000 "$script"
+for script in largest large_reports; do
+  mkdir "$folder/$script"
+  cd "$folder/$script"
+  FRAGMENTS=500000 "$tests/$script.py"
+done

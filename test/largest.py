@@ -104,8 +104,29 @@ def check_many_species(token):
         client.call(201, "PUT", f"/templates/{kind}", template(midline=0))
         client.call(201, "POST", "/digs/zoo/fragments", {**find(0), "label": kind, "species": kind})
     assert timed(token, 200, "GET", "/digs/zoo/selections/all/count")["animals"] == len(kinds)
+    report = timed(token, 201, "POST", "/digs/zoo/reports", {"name": "all", "selection": "all"})
+    assert report["count"]["animals"] == len(kinds)
     for kind in kinds:
         client.call(204, "DELETE", f"/digs/zoo/fragments/{kind}")
+    timed(token, 200, "PUT", "/templates/kind-0", template(midline=1))
+    assert timed(token, 200, "GET", "/digs/zoo/reports/all/templates/kind-0") == template(midline=0)
+
+
+def check_reports(token):
+    path = "/digs/pit/reports"
+    report = timed(token, 201, "POST", path, {"name": "all", "selection": "all"})
+    assert report["count"] == Client(token).call(200, "GET", "/digs/pit/selections/all/count")
+    timed(token, 201, "POST", path, {"name": "empty", "selection": "empty"})
+    assert len(timed(token, 200, "GET", f"{path}/all/fragments?limit=1000")["items"]) == 1_000
+    assert timed(token, 200, "GET", f"{path}/empty/fragments")["items"] == []
+
+    # Past records take none of the room for fragments, so this works on a full server too.
+    label = longest("hc", FRAGMENTS - 1)
+    Client(token).call(204, "DELETE", f"/digs/pit/fragments/{label}")
+    Client(token).call(201, "POST", "/digs/pit/fragments", {"label": label, **find(FRAGMENTS - 1)})
+    assert len(timed(token, 200, "GET", f"{path}/all/changes")["items"]) == 1
+    assert len(timed(token, 200, "GET", f"/digs/pit/fragments/{label}/history")["items"]) == 3
+    return report
 
 
 def main():
@@ -142,6 +163,7 @@ def main():
         check_count(token)
         assert len(timed(token, 200, "GET", "/digs/pit/fragments?limit=1000")["items"]) > 0
         assert timed(token, 200, "GET", f"{path}/empty/fragments")["items"] == []
+        report = check_reports(token)
 
         # Every bone changes, and then every bone loses something.
         timed(token, 200, "PUT", "/templates/beast", template(midline=1_000))
@@ -151,6 +173,7 @@ def main():
         server.wait()
         server = start()
         check_count(token)
+        assert timed(token, 200, "GET", "/digs/pit/reports/all") == report
         server.terminate()
         assert server.wait(timeout=60) == 0
     finally:
