@@ -3,7 +3,7 @@
 part of counts
 
 // Returns the fragment that has this label, if it's one that should be counted.
-spec fn counted(state: State, scope: Scope, label: Text) -> Fragment? {
+pub spec fn counted(state: State, scope: Scope, label: Text) -> Fragment? {
   fragment = try state.fragments.row((scope.dig, label))
   if not grid.lies_in_any(scope.selection.areas, fragment.square, fragment.depth_cm) { return none }
   if scope.only is none or scope.only == fragment.species { fragment } else { none }

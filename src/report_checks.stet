@@ -4,6 +4,7 @@ import json { Json }
 import server/http { Request }
 import server/verbs { Verbs }
 import ./access { Volunteer }
+import ./counts
 import ./fragments { FragmentView }
 import ./grid
 import ./names { Name }
@@ -26,6 +27,19 @@ fn takes_in(report: KeptReport, record: Fragment?) -> Bool {
   fragment = record else return false
   (report.species is none or report.species == fragment.species)
     and grid.covers(report.areas, fragment.square, fragment.depth_cm)
+}
+
+// Of the records at a report's revision, it takes in just the ones that its count was given.
+pub proof fn takes_in_what_was_counted(
+  state: State,
+  scope: counts.Scope,
+  report: KeptReport,
+  label: Text,
+) {
+  require report.areas == scope.selection.areas, report.species == scope.only
+
+  claim takes_in(report, state.fragments.row((scope.dig, label)))
+    == (counts.counted(state, scope, label) is not none)
 }
 
 fn list_fragments(

@@ -152,6 +152,12 @@ pub fn State.set_fragment(edit self, key: (Text, Text), fragment: Fragment?, by:
   claim identical(@fragments.row(key), fragment) and @fragments.differs_only_at(old @fragments, key)
   claim if (old self).has_true_tally() { @has_true_tally() }
 
+  // There's just one new entry, even if the record is the same as before.
+  claim @revision == old @revision + 1
+    and @history.differs_only_at(old @history, (key.0, key.1, @revision))
+  claim @history.row((key.0, key.1, @revision))
+    == Change { by, at, replaced: (old @fragments).row(key) }
+
   replaced = @fragments.get(key)
   if replaced is some(mistaken) { @count_uses(mistaken, -1) }
 
@@ -353,9 +359,10 @@ pub State is saved_state.Stored {
       message: "The dig can't hold any more reports.",
     )
 
-    // A change hasn't time to read every row, so this is proved and never runs.
+    // A change hasn't time to read every row, so these are proved and never run.
     if not tx.skips_proof {
       proved require if before.is_valid() { after.is_valid() }
+      proved require if before.is_valid() { after.keeps_past_of(before) }
     }
   }
 }

@@ -2,7 +2,9 @@
 part of state
 
 // A new server starts out valid, and `State.rules` proves that every change keeps it so.
-pub spec fn State.is_valid(self) -> Bool { @accepts_all_stored() and @has_true_tally() }
+pub spec fn State.is_valid(self) -> Bool {
+  @accepts_all_stored() and @has_true_tally() and @has_no_later_revision()
+}
 
 pub proof fn new_state_is_valid() { claim State {}.is_valid() }
 
@@ -96,4 +98,90 @@ pub spec fn State.has_gained(self, earlier: State, key: (Text, Text)) -> Bool {
     and identical(@selections, earlier.selections)
     and earlier.fragments.row(key) is none
     and @fragments.differs_only_at(earlier.fragments, key)
+}
+
+spec fn State.has_no_later_revision(self) -> Bool {
+  (every key: (Text, Text, Int) { key.2 <= @revision or @history.row(key) is none })
+    and every key: (Text, Int) { key.1 <= @revision or @past_templates.row(key) is none }
+}
+
+// Returns whether the label had this record just after that revision. It's the one that its next
+// change replaced, or the present one if it hasn't changed since.
+spec fn State.had_fragment(self, dig: Text, label: Text, revision: Int, record: Fragment?) -> Bool {
+  (@fragments.row((dig, label)) == record and every later: Int {
+    later <= revision or @history.row((dig, label, later)) is none
+  })
+    or any next: Int {
+      next > revision
+        and @history.row((dig, label, next)) is some(change)
+        and change.replaced == record
+        and every between: Int {
+          not (revision < between < next) or @history.row((dig, label, between)) is none
+        }
+    }
+}
+
+// The same, for a species' template.
+spec fn State.had_template(self, species: Text, revision: Int, template: Template) -> Bool {
+  (@templates.row(species) == template and every later: Int {
+    later <= revision or @past_templates.row((species, later)) is none
+  })
+    or any next: Int {
+      next > revision and @past_templates.row((species, next)) == template and every between: Int {
+        not (revision < between < next) or @past_templates.row((species, between)) is none
+      }
+    }
+}
+
+// Returns whether this state says all that `earlier` did about each revision that it had reached.
+spec fn State.keeps_past_of(self, earlier: State) -> Bool {
+  (every dig: Text, label: Text, revision: Int, record: Fragment? {
+    if revision <= earlier.revision and earlier.had_fragment(dig, label, revision, record) {
+      @had_fragment(dig, label, revision, record)
+    }
+  })
+    and every species: Text, revision: Int, template: Template {
+      if revision <= earlier.revision and earlier.had_template(species, revision, template) {
+        @had_template(species, revision, template)
+      }
+    }
+}
+
+// A report names the revision that it counted, which has just the records and templates that it
+// saw.
+pub proof fn latest_revision_is_present(state: State, dig: Text, label: Text, species: Text) {
+  require state.is_valid()
+
+  claim every record: Fragment? {
+    state.had_fragment(dig, label, state.revision, record)
+      == (record == state.fragments.row((dig, label)))
+  }
+
+  claim every template: Template {
+    state.had_template(species, state.revision, template)
+      == (state.templates.row(species) == template)
+  }
+}
+
+// So no change can give a revision another record or template, as well as the one that it keeps.
+pub proof fn revision_has_one_past(
+  state: State,
+  dig: Text,
+  label: Text,
+  species: Text,
+  revision: Int,
+) {
+  claim every record: Fragment?, other: Fragment? {
+    if state.had_fragment(dig, label, revision, record)
+        and state.had_fragment(dig, label, revision, other) {
+      record == other
+    }
+  }
+
+  claim every template: Template, other: Template {
+    if state.had_template(species, revision, template)
+        and state.had_template(species, revision, other) {
+      template == other
+    }
+  }
 }
