@@ -12,6 +12,8 @@
   can lower a count. Only adding a find never does.
 - **Will a dig have hundreds of species with very detailed templates?** Then several counts of all of
   it at once can time out (README.md has the times), and each species has to be counted separately.
+- **May a wrong report be withdrawn?** No report can be removed, so a mistaken one keeps its name, and
+  its place among the dig's 1,000, for good.
 
 ## Rules that must always hold
 1. The count is never more than the animals that could have left the fragments. So fragments that
@@ -55,6 +57,8 @@
   for its selection or its species. One of a species that has a template but no fragments counts 0.
 - A report's changes compare whole records. So a label that was removed and recorded again is among
   them, since it has a new time, and so is one whose zones were put in another order.
+- A repeat of a report's request under the same `idempotency-key` gets the first reply, or 409
+  `already_done` if that was over 1 MiB.
 - Every template that's replaced is kept, but can only be read through a report that used it.
 - An account can't be deleted. Making it `pending` takes away its access, and its records stay.
   Nobody can do that to an admin, not even another one.

@@ -2,7 +2,8 @@
 
 An HTTP service for a dig whose bones are too jumbled to count. Curators define each species'
 skeleton, and volunteers record fragments by grid square and depth. For any saved selection, it gives
-the minimum number of individuals, and lists the fragments that establish it.
+the minimum number of individuals, and lists the fragments that establish it. A count can be kept as
+a report, which stays checkable however the records change.
 
 ## Running it
 
@@ -61,6 +62,30 @@ up. That's done for each side, and for all sides together. Spans that don't over
 animals, so they're added, and the count is the largest such sum. It's a lower bound, and isn't always
 the tightest: three pieces that overlap in pairs, with no zone in all three, count as two.
 
+## History and reports
+
+Each accepted recording, correction and removal adds `{version, action, by, by_name, at, fragment}` to
+its label's history, where `fragment` is the record just afterward, or null. History outlasts a removal,
+and goes on if the label is used again. To publish a count, keep it as a report:
+
+```sh
+api /digs/pit-91/reports --json '{"name": "season-1", "selection": "north"}'
+api /digs/pit-91/fragments/HC-3 -X DELETE
+api /digs/pit-91/fragments/HC-3/history
+api /digs/pit-91/reports/season-1/changes
+```
+
+A report is `{name, selection, areas, species, kept_by, kept_at, count}`. It can't be edited or removed,
+and it outlasts its selection. Its changes are `{label, then, now}`, for each label whose record differs
+from what it was, if either record is within the report's areas and species.
+
+**A report's count can take up to 60,000,000 bytes as JSON.** A larger one gets 413 `report_too_large`,
+and nothing is saved. 500,000 of the longest labels take 34 MB, so it also takes thousands of species
+to reach that.
+
+Data from before history was kept opens as it is. Once this build has changed a fragment or a template,
+or kept a report, an earlier build won't open the data, so back it up first if you may go back.
+
 ## Routes
 
 Each role may do all that those above it may. A new account is `pending` until it's given a role.
@@ -73,11 +98,17 @@ Each role may do all that those above it may. A new account is `pending` until i
 | `volunteer` | `GET /templates`, `GET /templates/:species`, `GET /digs` | |
 | | `GET`, `POST /digs/:dig/fragments` | |
 | | `GET`, `PUT`, `DELETE /digs/:dig/fragments/:label` | Changes only their own. `PUT` takes no `label` |
+| | `GET /digs/:dig/fragments/:label/history` | Oldest first |
 | | `GET`, `POST /digs/:dig/selections` | `{name, areas, combines}`, where `combines` names other selections |
 | | `GET`, `DELETE /digs/:dig/selections/:name` | Removes only their own |
 | | `GET /digs/:dig/selections/:name/fragments` | |
 | | `GET /digs/:dig/selections/:name/count` | `?species=` counts just one |
+| | `GET /digs/:dig/reports`, `GET /digs/:dig/reports/:name` | The list has `animals` in place of `count` and `areas` |
+| | `GET /digs/:dig/reports/:name/fragments` | All that it counted, as they were then |
+| | `GET /digs/:dig/reports/:name/templates/:species` | The template that it used |
+| | `GET /digs/:dig/reports/:name/changes` | |
 | `curator` | `PUT /templates/:species`, `POST /digs` | They may also change anyone's fragment, or remove any selection |
+| | `POST /digs/:dig/reports` | `{name, selection}`, and `species` to count just one |
 | | `GET /members`, `PUT /members/:id/role` | `{role}`, up to their own, for someone whom they outrank |
 | `admin` | | Outranks curators |
 
@@ -112,28 +143,41 @@ Proved for every route, and also checked on each change before it's saved:
 - Only its author or a curator changes a fragment or a selection, and a corrected fragment keeps its
   author and its time.
 - A fragment is saved only if its template has its bone, side, zones and stage.
+- A fragment never changes without an entry in its history, which has who did it, when, and the record
+  that it replaced. A template that's replaced is kept. Neither is ever edited or removed.
+- Only a curator keeps a report. It's saved with its count, and neither is ever edited or removed.
 
-Proved for every route, starting from an empty server: every stored fragment fits its template, however
+Proved for every route, starting from an empty server: every present fragment fits its template, however
 that's revised. A revision is checked against a running tally of the names in use, which is proved to
 match the fragments. The server doesn't recount that tally when it opens its data.
+
+A report has no copy of its fragments or templates. It names a moment, and they're looked up in the
+history. It's proved for every route, again from an empty server, that the stored history of the latest
+moment is the present records and templates, and that no change alters what it says of an earlier one.
+A report's test of its areas and species is proved to agree with the count's. Looking a moment up is
+only tested, as is that a report names the moment that it counted.
 
 Also proved: the check on a revised template passes just when all of its species' fragments fit it,
 and the check on a find just when its dig exists, it fits and its label is free.
 
-Only checked on each change: the limits on the number of fragments and of selections.
+Only checked on each change: the limits on the number of fragments, selections and reports, and that a
+report's moment isn't in the future.
 
 Only tested:
 - Reading requests and writing replies. That includes reading a square such as "B7", treating a label
   the same in upper and lower case, and the pages of a list.
 - That a template, find, correction or selection is stored as it was sent, that a valid correction or
   selection is accepted, and that a count, correction or removal goes to the record that was named.
+- That recounting a report's fragments with its templates gives its count, and the list of its changes.
+- A history's versions, actions and names, and that its last entry shows the present record. That
+  includes fragments from before history was kept, which test/upgrade.py reads from an older build's data.
 - Signing in, giving roles, and who may read.
-- Simultaneous requests, and that an acknowledged find survives crashes and disk faults.
+- Simultaneous requests, and that an acknowledged find, correction or report survives crashes and disk faults.
 
 Random runs of requests are compared with a plain model of the service, and the count with a model
 that tries every way of rebuilding bodies. test/largest.py sends the largest requests to the built
-server and counts 150 species that have the largest template, and slow/full-dig.sh also fills it to
-its limit.
+server and counts 150 species that have the largest template, and test/large_reports.py keeps a report
+in which every fragment is evidence. slow/full-dig.sh runs both on a server that's filled to its limit.
 
 ## A full server
 
@@ -148,3 +192,12 @@ selection, on 4 cores:
 | 417 species, each with 400 bones of 32 zones | 17 s, or under 1 s with `?species=` |
 
 A count gets 504 after 30 s, as most of the last kind did when six ran at once.
+
+Keeping a report takes about as long as its count, and has 60 s. Others go on recording while it's
+counted, and wait only while it's saved, which took 0.5 s for one near the size limit. A report takes
+memory for its count and its areas, and none for its other fragments or its templates. A page of its
+fragments that has to pass over all 500,000 took 2 to 4 s.
+
+History is kept in memory. Each change adds about 200 bytes and the record or template that it replaced,
+so a removal no longer makes room in memory. At three quarters of the memory limit (`STET_MEMORY`, or
+the machine's), a write that adds data gets 507, though a fragment can still be removed.
