@@ -12,8 +12,10 @@
   can lower a count. Only adding a find never does.
 - **Will a dig have hundreds of species with very detailed templates?** Then several counts of all of
   it at once can time out (README.md has the times), and each species has to be counted separately.
-- **May a wrong report be withdrawn?** No report can be removed, so a mistaken one keeps its name, and
-  its place among the dig's 1,000, for good.
+- **May a version be restored once its template has lost something that it names?** Not here, by
+  rule 5. A curator has to put that back in the template first.
+- **May a volunteer restore their own version over someone else's record?** Not here, by rule 6. It
+  arises when a label has been used again, and a curator may do it.
 
 ## Rules that must always hold
 1. The count is never more than the animals that could have left the fragments. So fragments that
@@ -31,6 +33,9 @@
 9. History only grows, by one entry for each accepted change, and a label's last entry always matches
    its present record, or its absence.
 10. A past record is never counted as a present one.
+11. An accepted restore leaves the label with exactly the record that the version shows, and touches no
+    other label.
+12. A refused restore changes nothing, and adds nothing to the history.
 
 ## Other rules
 - A name has 1 to 64 lower-case letters, digits and hyphens. A path with any other name gets 404.
@@ -53,10 +58,24 @@
   is a repeat under the same `idempotency-key`.
 - A fragment from before history was kept starts with one `recorded` entry, which has its author, its
   first time, and the record as it stood at the upgrade. A label removed before then has no history.
+- A restore gets 401 without a sign-in, 403 from a `pending` account, and 400 if `version` is missing or
+  isn't a whole number, or the body has any other field. Then it's refused, in this order, with:
+  1. 404 for an unknown dig, or a label with no history.
+  2. 422 `unknown_version` for a version that the history lacks, such as 0 or -1.
+  3. 422 `nothing_to_restore` for a removal.
+  4. 403 `not_yours` for a volunteer, if the version or the label's present record is someone else's.
+  5. 422 `unknown_bone`, `unknown_side`, `unknown_zone` or `unknown_stage`, if the template now lacks it.
+  6. 409 if the label has no record now, and the server has its 500,000 fragments.
+  7. 507 if the server's memory or disk is full, as for any write.
+- A volunteer may restore their own version even if it was a curator who corrected or removed it.
+- A restore replaces the label's present record with no warning, even if that's another find. That one
+  stays in the history, and can be restored in turn.
+- A report can't be withdrawn, since a paper may cite it. A curator keeps another under a new name.
 - Only a curator keeps a report. It's refused with 404 for its dig, then 409 for its name, and then 422
   for its selection or its species. One of a species that has a template but no fragments counts 0.
 - A report's changes compare whole records. So a label that was removed and recorded again is among
-  them, since it has a new time, and so is one whose zones were put in another order.
+  them, since it has a new time, and so is one whose zones were put in another order. One that's
+  restored to the record that the report saw isn't.
 - A repeat of a report's request under the same `idempotency-key` gets the first reply, or 409
   `already_done` if that was over 1 MiB.
 - Every template that's replaced is kept, but can only be read through a report that used it.
