@@ -41,14 +41,11 @@ fn list(_: Volunteer, request: Request, dig: Name, label: Label, wanted: Wanted)
 
 // Returns a page of the history of this dig and label, without the accounts' names.
 fn entries(state: State, key: (Text, Text), wanted: Wanted) -> Page<Entry> {
+  check_has_history(state, key)
   (dig, label) = key
 
   // A record from before history was kept is shown as if revision 0 had recorded it.
   original = state.fragment_at(key, 0)
-  if original is none and state.history.count_under(key) == 0 {
-    fail error.not_found("that label has never been used")
-  }
-
   cursors = paging.Cursors { list: "{dig}_{label}" }
   shown = cursors.position(wanted)?.to_int()
   var changes = List<(Int, Change)>()
@@ -67,8 +64,7 @@ fn entries(state: State, key: (Text, Text), wanted: Wanted) -> Page<Entry> {
   items = page.items.map(((revision, change)) => {
     left = state.fragment_at(key, revision)
     Entry {
-      version: Int(original is not none)
-        + state.history.all().under(key).through((dig, label, revision)).count(),
+      version: version_at(state, key, revision),
       action: if change.replaced is none {
         :recorded
       } else if left is none {
@@ -83,4 +79,24 @@ fn entries(state: State, key: (Text, Text), wanted: Wanted) -> Page<Entry> {
   })
 
   Page { items, next: page.next }
+}
+
+fn check_has_history(state: State, key: (Text, Text)) {
+  if version_at(state, key, state.revision) == 0 {
+    fail error.not_found("that label has never been used")
+  }
+}
+
+// Returns how many versions this dig and label had just after that revision.
+fn version_at(state: State, key: (Text, Text), revision: Int) -> Int {
+  Int(state.fragment_at(key, 0) is not none)
+    + state.history.all().under(key).through((key.0, key.1, revision)).count()
+}
+
+// Returns the revision that made this version. It's a binary search, since a history has no limit
+// and a change hasn't time to walk a long one.
+fn revision_of(state: State, key: (Text, Text), version: Int) -> Int? {
+  if not (1 <= version <= version_at(state, key, state.revision)) { return none }
+
+  state.revision.partition_point(revision => version_at(state, key, revision) < version)
 }
