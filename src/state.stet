@@ -21,9 +21,14 @@ pub data Fragment {
   recorded_at: Moment,
 }
 
-// A recording, correction or removal. It has the record that it replaced, and not the one that it
-// left, so each record is stored once and older data needed no upgrade.
-pub data Change { by: Text, at: Moment, replaced: Fragment? }
+// A recording, correction, removal or restore. It has the record that it replaced, and not the one
+// that it left, so each record is stored once and older data needed no upgrade.
+pub data Change {
+  by: Text,
+  at: Moment,
+  replaced: Fragment?,
+  restored_from: Int? = none,  // the revision whose record it put back, if it's a restore
+}
 
 pub type Areas = List<Area> where 1 <= it.size <= 1_000
 
@@ -140,7 +145,14 @@ pub fn State.template_at(self, species: Str, revision: Int) -> Template {
 
 // Adds or replaces the fragment that has this dig and label, or removes it if `fragment` is none,
 // and adds that to the label's history.
-pub fn State.set_fragment(edit self, key: (Text, Text), fragment: Fragment?, by: Str, at: Moment) {
+pub fn State.set_fragment(
+  edit self,
+  key: (Text, Text),
+  fragment: Fragment?,
+  by: Str,
+  at: Moment,
+  restored_from: Int? = none,
+) {
   claim identical(self, State {
     ..old self,
     fragments: @fragments,
@@ -156,13 +168,13 @@ pub fn State.set_fragment(edit self, key: (Text, Text), fragment: Fragment?, by:
   claim @revision == old @revision + 1
     and @history.differs_only_at(old @history, (key.0, key.1, @revision))
   claim @history.row((key.0, key.1, @revision))
-    == Change { by, at, replaced: (old @fragments).row(key) }
+    == Change { by, at, replaced: (old @fragments).row(key), restored_from }
 
   replaced = @fragments.get(key)
   if replaced is some(mistaken) { @count_uses(mistaken, -1) }
 
   @revision += 1
-  @history.insert((key.0, key.1, @revision), Change { by, at, replaced })
+  @history.insert((key.0, key.1, @revision), Change { by, at, replaced, restored_from })
 
   if fragment is some(added) {
     @count_uses(added, 1)
@@ -272,12 +284,14 @@ pub State is saved_state.Stored {
     proved require kept_by_author
 
     // Otherwise a new find could take the place of one that has the same label.
-    same_record = fragments.all_changes(before.fragments, (_, mistaken, corrected) => {
+    same_record = fragments.all_changes(before.fragments, ((dig, label), mistaken, corrected) => {
       (some(was), some(now)) = (mistaken, corrected) else return true
-      now.recorded_by == was.recorded_by and now.recorded_at == was.recorded_at
+      (now.recorded_by == was.recorded_by and now.recorded_at == was.recorded_at)
+        or history.get((dig, label, revision))?.restored_from is not none
     })
 
-    kept_same_record = tx.keeps_rule("a fragment keeps its author and its time", same_record)
+    kept_same_record =
+      tx.keeps_rule("only a restore changes a fragment's author or time", same_record)
     proved require kept_same_record
 
     all_fit = fragments.all_changes(before.fragments, ((dig, _), _, new) => {
@@ -314,6 +328,16 @@ pub State is saved_state.Stored {
 
     kept_only_grows = tx.keeps_rule("history only grows, by what this change did", only_grows)
     proved require kept_only_grows
+
+    as_it_was = history.all_changes(before.history, ((dig, label, _), _, new) => {
+      earlier = new?.restored_from else return true
+      earlier <= before.revision
+        and before.fragment_at((dig, label), earlier) is some(record)
+        and fragments.get((dig, label)) == record
+    })
+
+    kept_as_it_was = tx.keeps_rule("a restore puts back a record that its label had", as_it_was)
+    proved require kept_as_it_was
 
     by_saver = selections.all_old_rows(before.selections, it => access.may_change(tx, it.saved_by))
       and selections.all_new_values(

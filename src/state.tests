@@ -65,6 +65,10 @@ fn is_allowed(user_id: Str, role: Role, make_edit: fn(edit State)) -> Bool {
   before.set("1", fragment_of("wolf", "femur"))
   before.selections.put(("pit", "a1"), anns_selection())
   before.keep("first")
+  is_allowed_from(before, user_id, role, make_edit)
+}
+
+fn is_allowed_from(before: State, user_id: Str, role: Role, make_edit: fn(edit State)) -> Bool {
   var after = copy before, tx = saved_state.fake_tx(user_id, Moment.epoch(), role.rank)
   make_edit(edit after)
   saved_state.run_rules(before, after, edit tx)
@@ -158,7 +162,7 @@ test "only its author or a curator changes a fragment" {
   }
 }
 
-test "a fragment keeps its author and its time" {
+test "only a restore changes a fragment's author or time" {
   jaw = fragment_of("wolf", "jaw")
   for (corrected, allowed) in [
     (jaw, true),
@@ -166,6 +170,43 @@ test "a fragment keeps its author and its time" {
     (Fragment { ..jaw, recorded_at: Moment.epoch() + 1s }, false),
   ] {
     expect is_allowed("cy", :curator, state => state.set("1", corrected, "cy")) == allowed
+  }
+}
+
+// Returns whether this member may leave `record` as a restore of that revision. Ann's femur was
+// revision 1 and was removed, and Bo then used its label for a jaw, in revision 3.
+fn may_restore(
+  user_id: Str,
+  role: Role,
+  record: Fragment?,
+  revision: Int,
+  label: Str = "1",
+) -> Bool {
+  var before = with_template("wolf", samples.wolf())
+  before.set("1", fragment_of("wolf", "femur"))
+  before.set("1", none)
+  before.set("1", fragment_of("wolf", "jaw", "bo"), "bo")
+  is_allowed_from(before, user_id, role, state => {
+    state.set_fragment(("pit", label), record, user_id, Moment.epoch(), restored_from: revision)
+  })
+}
+
+test "a restore puts back a record that its label had" {
+  femur = fragment_of("wolf", "femur")
+  expect may_restore("cy", :curator, femur, 1)
+  for revision in [0, 2, 3] { expect not may_restore("cy", :curator, femur, revision) }
+
+  expect not may_restore("cy", :curator, femur, 1, label: "2")
+  expect not may_restore("cy", :curator, Fragment { ..femur, depth_cm: 1 }, 1)
+  expect not may_restore("cy", :curator, Fragment { ..femur, recorded_by: "cy" }, 1)
+  expect not may_restore("cy", :curator, none, 2)
+  expect not may_restore("cy", :curator, fragment_of("wolf", "jaw", "bo"), 4)
+}
+
+test "a volunteer restores only their own record, and not over anyone else's" {
+  expect may_restore("bo", :volunteer, fragment_of("wolf", "jaw", "bo"), 3)
+  for id in ["ann", "bo"] {
+    expect not may_restore(id, :volunteer, fragment_of("wolf", "femur"), 1)
   }
 }
 
