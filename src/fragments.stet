@@ -104,7 +104,7 @@ fn remove(volunteer: Volunteer, request: Request, dig: Name, label: Label) -> Re
 }
 
 // Fails with 422 unless the species has a template, with everything that the fragment names.
-fn check_fits(state: State, fragment: Fragment) {
+pub fn check_fits(state: State, fragment: Fragment) {
   // A template may take megabytes, and `get` would copy it.
   piece = state.templates.read(fragment.species, template => {
     pieces.identify(template, fragment.seen) catch misfit { fail refusal(misfit) }

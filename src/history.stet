@@ -1,19 +1,22 @@
-// The route that lists what has been done to one label.
+// The routes that list what has been done to one label, and put back one of its versions.
 import error
 import json { Json }
-import server/http { Request }
+import server/http { Request, Response }
+import server/saved_state { Tx }
 import server/verbs { Verbs }
 import ./access { Volunteer }
+import ./digs
 import ./fragments { FragmentView }
 import ./names { Label, label_key, Name }
 import ./paging { Page, Wanted }
-import ./state { Change, database, State }
+import ./state { Change, database, Fragment, State }
 
 pub fn add_routes(edit router: http.Router<Text>) {
   router.read("GET /digs/:dig/fragments/:label/history", list)
+  router.write("POST /digs/:dig/fragments/:label/restore", restore)
 }
 
-type Action = recorded | corrected | removed
+type Action = recorded | corrected | removed | restored
 
 // `fragment` is the record just afterward.
 data Entry {
@@ -65,7 +68,9 @@ fn entries(state: State, key: (Text, Text), wanted: Wanted) -> Page<Entry> {
     left = state.fragment_at(key, revision)
     Entry {
       version: version_at(state, key, revision),
-      action: if change.replaced is none {
+      action: if change.restored_from is not none {
+        :restored
+      } else if change.replaced is none {
         :recorded
       } else if left is none {
         :removed
@@ -79,6 +84,40 @@ fn entries(state: State, key: (Text, Text), wanted: Wanted) -> Page<Entry> {
   })
 
   Page { items, next: page.next }
+}
+
+data Chosen is Json { version: Int }
+
+fn restore(
+  volunteer: Volunteer,
+  request: Request,
+  dig: Name,
+  label: Label,
+  chosen: Chosen,
+) -> Response {
+  database.write(request, volunteer.caller, (state, tx) => {
+    key = label_key(label)
+    restored = put_back(edit state, tx, (dig, key), chosen.version)
+    http.json_of(200, fragments.view(key, restored))
+  })
+}
+
+fn put_back(edit state: State, tx: Tx, key: (Text, Text), version: Int) -> Fragment {
+  digs.check_exists(state, key.0)
+  check_has_history(state, key)
+  revision = revision_of(state, key, version)
+    else fail error.new(422, "the label's history lacks that version", code: "unknown_version")
+  fragment = state.fragment_at(key, revision)
+    else fail error.new(422, "that version is a removal", code: "nothing_to_restore")
+  access.check_may_change(tx, fragment.recorded_by)
+
+  // Since that version, someone else may have used the label, or the template may have been
+  // revised.
+  if state.fragments.get(key) is some(present) { access.check_may_change(tx, present.recorded_by) }
+  fragments.check_fits(state, fragment)
+
+  state.set_fragment(key, fragment, tx.user_id, tx.now, restored_from: revision)
+  fragment
 }
 
 fn check_has_history(state: State, key: (Text, Text)) {

@@ -609,18 +609,22 @@ const north_count = `{"animals":3,"fragment_count":3,"species":[`
   + `"repeated":{"bone":"femur","zone":"head","side":"left","per_body":1},`
   + `"fragments":["HC-1","HC-2"]}]}]}`
 
+// Follows README.md's first example, and returns its three records.
+fn set_up_north(boss: TestClient) -> List<Text> {
+  expect boss.put("/templates/dire-wolf", dire_wolf).status() == 201
+  north = `{"name":"north","areas":[{"from":"A5","to":"D9","min_depth_cm":100,"max_depth_cm":150}]}`
+  expect select(boss, north).status() == 201
+  [
+    record(boss, find_json("HC-1", "B7", 120, hc_1)).body,
+    record(boss, find_json("HC-2", "C7", 135, hc_2)).body,
+    record(boss, find_json("HC-3", "C8", 140, hc_3)).body,
+  ]
+}
+
 test "README.md's count stays checkable, whatever happens after it's published" with scenarios {
   with_pit(ann => {
     (boss, season, finds) = (log_in("boss"), "/digs/pit/reports/season-1", "/digs/pit/fragments")
-    expect boss.put("/templates/dire-wolf", dire_wolf).status() == 201
-    originals = [
-      record(boss, find_json("HC-1", "B7", 120, hc_1)).body,
-      record(boss, find_json("HC-2", "C7", 135, hc_2)).body,
-      record(boss, find_json("HC-3", "C8", 140, hc_3)).body,
-    ]
-    north =
-      `{"name":"north","areas":[{"from":"A5","to":"D9","min_depth_cm":100,"max_depth_cm":150}]}`
-    expect select(boss, north).status() == 201
+    originals = set_up_north(boss)
 
     // It's kept once, by a curator.
     asked = `{"name":"season-1","selection":"north"}`
@@ -715,6 +719,153 @@ test "README.md's count stays checkable, whatever happens after it's published" 
       expect ann.get("/digs/pit/reports/season-2/{part}").status() == 404
       expect ann.get("/digs/cave/reports/season-1/{part}").status() == 404
     }
+  })
+}
+
+fn restore(by: TestClient, label: Str, version: Int) -> Reply {
+  by.post("/digs/pit/fragments/{label}/restore", json.object().put("version", version).finish())
+}
+
+fn refusal(reply: Reply) -> (Int, Text) { (reply.status(), reply.text_at("error")) }
+
+test "a version that's put back is counted again, and leaves a report's changes" with scenarios {
+  with_pit(ann => {
+    (boss, finds, kept) = (log_in("boss"), "/digs/pit/fragments", "/digs/pit/reports")
+    originals = set_up_north(boss)
+
+    // A correction is undone.
+    expect boss.post(kept, `{"name":"season-1","selection":"north"}`).status() == 201
+    right = correction("C7", 135, hc_2.replace("left", "right"))
+    expect boss.put("{finds}/HC-2", right).status() == 200
+    expect count(boss, "north").int_at("animals") == 2
+    left = restore(boss, "HC-2", 1)
+    expect left.status() == 200 and left.body == originals[1]
+    expect count(boss, "north").int_at("animals") == 3
+    expect boss.get("{kept}/season-1/changes").json_at("items") == "[]"
+    expect column(history_of(boss, "HC-2"), "action") == ["recorded", "corrected", "restored"]
+
+    // So is a removal, and the find is still Ann's.
+    anns = record(ann, find_json("HC-4", "B8", 125, hc_1))
+    expect count(boss, "north").int_at("animals") == 4
+    expect boss.post(kept, `{"name":"season-2","selection":"north"}`).status() == 201
+    expect boss.delete("{finds}/HC-4").status() == 204
+    expect count(boss, "north").int_at("animals") == 3
+    scenarios.wait(1m)
+    back = restore(boss, "hc-4", 1)
+    expect back.status() == 200 and back.body == anns.body
+    expect boss.get(finds).json_at("items") == "[{originals.join(",")},{anns.body}]"
+    expect count(boss, "north").int_at("animals") == 4
+    expect boss.get("{kept}/season-2/changes").json_at("items") == "[]"
+    three = history_of(boss, "HC-4")
+    expect three.text_at("items.2.action") == "restored"
+    expect three.text_at("items.2.by_name") == "boss"
+    expect three.text_at("items.2.at") > three.text_at("items.1.at")
+
+    // She corrects it, removes it and puts it back herself.
+    expect ann.put("{finds}/HC-4", correction("B8", 126, hc_1)).status() == 200
+    expect ann.delete("{finds}/HC-4").status() == 204
+    deeper = restore(ann, "HC-4", 4)
+    expect deeper.status() == 200 and deeper.int_at("depth_cm") == 126
+    six = history_of(boss, "HC-4")
+    expect six.text_at("items.5.action") == "restored" and six.text_at("items.5.by_name") == "ann"
+    changes = boss.get("{kept}/season-2/changes")
+    expect column(changes, "label") == ["HC-4"]
+    expect column(changes, "then.depth_cm") == ["125"]
+      and column(changes, "now.depth_cm") == ["126"]
+
+    // A restore can be restored, and is an entry even if it changes nothing.
+    for _ in 0..2 {
+      again = restore(ann, "HC-4", 3)
+      expect again.status() == 200 and again.body == anns.body
+    }
+
+    histories = ["HC-2", "HC-4"].map(label => history_of(boss, label))
+    expect histories.map(page => page.int_at("items.size")) == [3, 8]
+    expect boss.get("{kept}/season-2/changes").json_at("items") == "[]"
+
+    // Neither a refusal nor a restart changes anything.
+    expect refusal(restore(boss, "HC-4", 2)) == (422, "nothing_to_restore")
+    for version in [0, 9] {
+      expect refusal(restore(boss, "HC-4", version)) == (422, "unknown_version")
+    }
+
+    for body in [`{}`, `{"version":1.5}`, `{"version":"1"}`, `{"version":null}`] {
+      expect boss.post("{finds}/HC-4/restore", body).status() == 400
+    }
+
+    expect restore(boss, "HC-9", 1).status() == 404
+    expect refusal(restore(ann, "HC-2", 2)) == (403, "not_yours")
+    for i, label in ["HC-2", "HC-4"] { expect history_of(boss, label).body == histories[i].body }
+
+    kill()
+    start([])
+    for i, label in ["HC-2", "HC-4"] { expect history_of(boss, label).body == histories[i].body }
+    expect count(boss, "north").int_at("animals") == 4
+    expect boss.get("{kept}/season-1").int_at("count.animals") == 3
+    expect boss.get("{kept}/season-1/changes").json_at("items")
+      == `[{"label":"HC-4","then":null,"now":` + anns.body + "}]"
+  })
+}
+
+test "a restore's refusals come in order" with scenarios {
+  with_pit(ann => {
+    boss = log_in("boss")
+    expect record(boss, find_json("1")).status() == 201
+    expect boss.delete("/digs/pit/fragments/1").status() == 204
+    expect boss.put("/templates/wolf", wolf_json.replace("femur", "thigh")).status() == 200
+
+    expect ann.post("/digs/cave/fragments/1/restore", `{}`).status() == 400
+    expect ann.post("/digs/cave/fragments/1/restore", `{"version":0}`).status() == 404
+    expect restore(ann, "2", 0).status() == 404
+    for version in [-1, 3, Int.max_value()] {
+      expect refusal(restore(ann, "1", version)) == (422, "unknown_version")
+    }
+
+    expect refusal(restore(ann, "1", 2)) == (422, "nothing_to_restore")
+    expect refusal(restore(ann, "1", 1)) == (403, "not_yours")
+    expect refusal(restore(boss, "1", 1)) == (422, "unknown_bone")
+  })
+}
+
+test "a version isn't restored while its template lacks something that it names" with scenarios {
+  with_pit(ann => {
+    boss = log_in("boss")
+    expect record(ann, find_json("1", what: femur + `,"stage":"fused"`)).status() == 201
+    for round, (text, replacement, code) in [
+      (`"femur"`, `"thigh"`, "unknown_bone"),
+      (`"femur","left":1`, `"femur","left":0`, "unknown_side"),
+      (`"head","shaft"`, `"shaft"`, "unknown_zone"),
+      (`"fused"`, `"closed"`, "unknown_stage"),
+    ] {
+      lacking = wolf_json.replace(text, replacement)
+      expect ann.delete("/digs/pit/fragments/1").status() == 204
+      expect boss.put("/templates/wolf", lacking).status() == 200
+      expect refusal(restore(ann, "1", 1)) == (422, code)
+      expect ann.get("/digs/pit/fragments/1").status() == 404
+      expect history_of(ann, "1").int_at("items.size") == 2 * round + 2
+
+      // Once it's back, it holds the template to its names like any other.
+      expect boss.put("/templates/wolf", wolf_json).status() == 200
+      expect restore(ann, "1", 1).status() == 200
+      expect boss.put("/templates/wolf", lacking).status() == 409
+    }
+  })
+}
+
+test "only a curator restores a version over someone else's find" with scenarios {
+  with_pit(ann => {
+    (bo, cy, path) = (member("bo", :volunteer), member("cy", :curator), "/digs/pit/fragments/1")
+    anns = record(ann, find_json("1"))
+    expect cy.delete(path).status() == 204
+    bos = record(bo, find_json("1", "B2"))
+    expect refusal(restore(ann, "1", 1)) == (403, "not_yours") and ann.get(path).body == bos.body
+
+    expect restore(cy, "1", 1).body == anns.body and ann.get(path).body == anns.body
+    expect bo.put(path, correction()).status() == 403
+    expect refusal(restore(bo, "1", 3)) == (403, "not_yours")
+
+    // Bo's find isn't lost.
+    expect cy.delete(path).status() == 204 and restore(bo, "1", 3).body == bos.body
   })
 }
 
@@ -1013,6 +1164,7 @@ fn set_up_dig(name: Str) -> Customer {
   kept = json.object().put("name", "season").put("selection", "all").put("species", species)
   expect curator.post("{dig}/reports", kept.finish()).status() == 201
   expect volunteer.put("{dig}/fragments/{name}", correction(what: what)).status() == 200
+  expect volunteer.post("{dig}/fragments/{name}/restore", `{"version":1}`).status() == 200
   expect volunteer.get("{dig}/reports/season/templates/{species}").status() == 200
   Customer {
     people: [curator, volunteer, newcomer],
