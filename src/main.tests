@@ -869,6 +869,52 @@ test "only a curator restores a version over someone else's find" with scenarios
   })
 }
 
+test "when a version is restored just as its label is used again, only one of those succeeds"
+    with scenarios {
+  with_pit(ann => {
+    (bo, path) = (member("bo", :volunteer), "/digs/pit/fragments/1")
+    expect record(ann, find_json("1")).status() == 201 and ann.delete(path).status() == 204
+    replies = simulate(only: [], () => tasks.map_index(2, i => {
+      if i == 0 { restore(ann, "1", 1) } else { record(bo, find_json("1", "B2")) }
+    }))
+
+    statuses = replies.map(reply => reply.status())
+    expect statuses == [200, 409] or statuses == [403, 201]
+    expect ann.get(path).body == replies[Int(statuses[1] == 201)].body
+    expect history_of(ann, "1").int_at("items.size") == 3
+  })
+}
+
+test "when a bone is dropped just as it's restored, only one of those succeeds" with scenarios {
+  with_pit(ann => {
+    boss = log_in("boss")
+    expect record(ann, find_json("1")).status() == 201
+    expect ann.delete("/digs/pit/fragments/1").status() == 204
+    statuses = simulate(only: [], () => tasks.map_index(2, i => {
+      if i == 0 { return restore(ann, "1", 1).status() }
+      boss.put("/templates/wolf", wolf_json.replace("femur", "thigh")).status()
+    }))
+
+    expect statuses == [200, 409] or statuses == [422, 200]
+  })
+}
+
+test "whatever fails, a restore is saved with its entry or not at all, and a retry adds no other"
+    with scenarios {
+  with_pit(ann => {
+    (path, keyed) = ("/digs/pit/fragments/1", ann.with_header("idempotency-key", "key-1"))
+    original = record(ann, find_json("1")).body
+    expect ann.delete(path).status() == 204
+    first = simulate(() => restore(keyed, "1", 1))
+    is_back = ann.get(path).body == original
+    expect history_of(ann, "1").int_at("items.size") == 2 + Int(is_back)
+    if first.end is :status(200) { expect is_back }
+
+    expect restore(keyed, "1", 1).body == original and ann.get(path).body == original
+    expect column(history_of(ann, "1"), "action") == ["recorded", "removed", "restored"]
+  })
+}
+
 // Returns the fields that a volunteer sends for an entry, without its label or any braces.
 fn fields_of(entry: Entry) -> Text {
   seen = json.encode(entry.seen)
@@ -894,8 +940,25 @@ fn with_notebook(scene: fn([TestClient], edit Notebook)) {
   })
 }
 
-// Makes one find, correction, removal or revision, on the server and in the notebook.
+// Asks for one of a label's versions, or for one just outside them.
+fn restore_both(clients: [TestClient], edit book: Notebook, edit rng: Rng) {
+  entry = draw_entry(edit rng)
+  (client, path) = (clients[Int(entry.author)], "/digs/{entry.dig}/fragments/{entry.label}")
+  size = book.history(entry.dig, entry.label).size
+  version = if rng.below(8) == 0 { 0 } else { 1 + rng.below(size + 1) }
+  reply = client.post("{path}/restore", json.object().put("version", version).finish())
+  expect reply.status() == book.restore(entry, version)
+  if reply.status() == 200 {
+    expect reply.body == client.get("{path}/history").json_at("items.{version - 1}.fragment")
+    expect reply.body == client.get(path).body
+  }
+}
+
+// Makes one find, correction, removal or revision, on the server and in the notebook. Half the time
+// it tries a restore first.
 fn change_both(clients: [TestClient], edit book: Notebook, edit rng: Rng) {
+  if rng.below(2) == 0 { restore_both(clients, edit book, edit rng) }
+
   entry = draw_entry(edit rng)
   (client, path) = (clients[Int(entry.author)], "/digs/{entry.dig}/fragments")
   match rng.below(10) {
@@ -917,7 +980,7 @@ fn change_both(clients: [TestClient], edit book: Notebook, edit rng: Rng) {
   }
 }
 
-test "finds, corrections, removals and revisions go as they do in a notebook" (seed: u64)
+test "finds, corrections, removals, restores and revisions go as in a notebook" (seed: u64)
     with scenarios {
   set_time_limit(5m)
   with_notebook((clients, book) => {
@@ -1027,7 +1090,7 @@ fn expect_record(shown: json.Node, expected: Entry?) {
 fn expect_histories(client: TestClient, dig: Str, book: Notebook) {
   for label in notebook.labels {
     path = "/digs/{dig}/fragments/{label}/history"
-    lines = book.log.filter(line => line.dig == dig and line.label == label)
+    lines = book.history(dig, label)
     if lines.is_empty() {
       expect client.get(path).status() == 404
       continue

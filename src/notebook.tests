@@ -51,7 +51,7 @@ pub fn Notebook.record(edit self, entry: Entry) -> Int {
   201
 }
 
-// In these two, the entry's author is whoever is asking.
+// In these three, the entry's author is whoever is asking.
 pub fn Notebook.correct(edit self, entry: Entry) -> Int {
   at = @position_of(entry) else return 404
   if entry.author != :boss and entry.author != @entries[at].author { return 403 }
@@ -71,6 +71,25 @@ pub fn Notebook.remove(edit self, entry: Entry) -> Int {
   _ = @entries.remove(at)
   @write_line(entry, "removed", none)
   204
+}
+
+pub fn Notebook.restore(edit self, entry: Entry, version: Int) -> Int {
+  lines = @history(entry.dig, entry.label)
+  if lines.is_empty() { return 404 }
+
+  shown = lines.get(version - 1)?.left else return 422
+  present = @entry(entry.dig, entry.label) else shown
+  if entry.author != :boss and [shown, present].any(it => it.author != entry.author) { return 403 }
+  if not @accepts(shown) { return 422 }
+
+  @entries.retain(it => it != present)
+  @entries.push(shown)
+  @write_line(entry, "restored", shown)
+  200
+}
+
+pub fn Notebook.history(self, dig: Str, label: Str) -> List<Line> {
+  @log.filter(line => line.dig == dig and line.label == label)
 }
 
 fn Notebook.write_line(edit self, asked: Entry, action: Str, left: Entry?) {
