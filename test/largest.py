@@ -129,6 +129,18 @@ def check_reports(token):
     return report
 
 
+def check_restores(token):
+    """Puts back the record that check_reports removed, which takes no more room, and one that does."""
+    label = longest("hc", FRAGMENTS - 1)
+    timed(token, 200, "POST", f"/digs/pit/fragments/{label}/restore", {"version": 1})
+    assert timed(token, 200, "GET", "/digs/pit/reports/all/changes")["items"] == []
+
+    is_full = FRAGMENTS == MAX_FRAGMENTS
+    path = "/digs/zoo/fragments/kind-0"
+    timed(token, 409 if is_full else 200, "POST", f"{path}/restore", {"version": 1})
+    assert len(Client(token).call(200, "GET", f"{path}/history")["items"]) == (2 if is_full else 3)
+
+
 def main():
     server = start()
     try:
@@ -164,6 +176,7 @@ def main():
         assert len(timed(token, 200, "GET", "/digs/pit/fragments?limit=1000")["items"]) > 0
         assert timed(token, 200, "GET", f"{path}/empty/fragments")["items"] == []
         report = check_reports(token)
+        check_restores(token)
 
         # Every bone changes, and then every bone loses something.
         timed(token, 200, "PUT", "/templates/beast", template(midline=1_000))

@@ -1,12 +1,14 @@
 #!/usr/bin/env python3
-# Opens data that was written by the last build that kept no history. There, ann recorded HC-1 to
-# HC-4 at 10 cm, and then boss corrected HC-1 to 20 cm and removed HC-4.
+# Opens data that earlier builds wrote. On the last that kept no history, ann recorded HC-1 to HC-4
+# at 10 cm, and then boss corrected HC-1 to 20 cm and removed HC-4. On the last that had no restores,
+# boss went on to correct HC-1 to 30 cm, remove it, and use its label for a find at 40 cm.
 import os
+import tempfile
 import zipfile
 
 from largest import LOGIN, Client, start
 
-OLD_DATA = os.path.join(os.path.dirname(__file__), "data", "before-history.zip")
+OLD_DATA = os.path.join(os.path.dirname(__file__), "data")
 FIND = {"species": "wolf", "square": "A1", "bone": "femur", "side": "left", "zones": ["head"]}
 FRAGMENTS = "/digs/pit/fragments"
 REPORT = "/digs/pit/reports/first"
@@ -28,10 +30,14 @@ def first_entry(record):
     }
 
 
-def main():
-    os.umask(0o077)
-    zipfile.ZipFile(OLD_DATA).extractall("data")
-    server = start()
+def start_on(name):
+    os.environ["DATA"] = tempfile.mkdtemp(dir=".")
+    zipfile.ZipFile(os.path.join(OLD_DATA, name)).extractall(os.environ["DATA"])
+    return start()
+
+
+def check_history_and_reports():
+    server = start_on("before-history.zip")
     try:
         token = Client().call(200, "POST", "/login", LOGIN)["token"]
         boss = Client(token)
@@ -66,6 +72,38 @@ def main():
         ]
     finally:
         server.kill()
+        server.wait()
+
+
+def check_restore(name, actions):
+    """Removes HC-1, whose history has these actions, and puts back its first version."""
+    server = start_on(name)
+    try:
+        token = Client().call(200, "POST", "/login", LOGIN)["token"]
+        boss = Client(token)
+        old = items(boss, f"{FRAGMENTS}/HC-1/history")
+        boss.call(204, "DELETE", f"{FRAGMENTS}/HC-1")
+        restored = boss.call(200, "POST", f"{FRAGMENTS}/HC-1/restore", {"version": 1})
+        assert old[0] == first_entry(restored) and restored["depth_cm"] == 20
+        server.kill()
+        server.wait()
+        server = start()
+
+        boss = Client(token)
+        assert boss.call(200, "GET", f"{FRAGMENTS}/HC-1") == restored
+        history = items(boss, f"{FRAGMENTS}/HC-1/history")
+        assert history[:-2] == old
+        assert [entry["action"] for entry in history] == actions + ["removed", "restored"]
+    finally:
+        server.kill()
+        server.wait()
+
+
+def main():
+    os.umask(0o077)
+    check_history_and_reports()
+    check_restore("before-history.zip", ["recorded"])
+    check_restore("before-restores.zip", ["recorded", "corrected", "removed", "recorded"])
 
 
 if __name__ == "__main__":
