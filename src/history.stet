@@ -103,6 +103,21 @@ fn restore(
 }
 
 fn put_back(edit state: State, tx: Tx, key: (Text, Text), version: Int) -> Fragment {
+  claim succeeds == may_restore(old state, tx, key, version)
+  claim if fails { identical(state, old state) }
+  claim if succeeds {
+    shown_by(old state, key, version) == result
+      and state.fragments.row(key) == result
+      and state.fragments.differs_only_at(old state.fragments, key)
+  }
+
+  // There's just one new entry, even if the record is the same as before.
+  claim if succeeds {
+    state.revision == old state.revision + 1
+      and state.history.differs_only_at(old state.history, (key.0, key.1, state.revision))
+      and state.history.row((key.0, key.1, state.revision))?.restored_from is not none
+  }
+
   digs.check_exists(state, key.0)
   check_has_history(state, key)
   revision = revision_of(state, key, version)
@@ -118,6 +133,18 @@ fn put_back(edit state: State, tx: Tx, key: (Text, Text), version: Int) -> Fragm
 
   state.set_fragment(key, fragment, tx.user_id, tx.now, restored_from: revision)
   fragment
+}
+
+spec fn shown_by(state: State, key: (Text, Text), version: Int) -> Fragment? {
+  state.fragment_at(key, try revision_of(state, key, version))
+}
+
+spec fn may_restore(state: State, tx: Tx, key: (Text, Text), version: Int) -> Bool {
+  state.digs.has(key.0)
+    and shown_by(state, key, version) is some(shown)
+    and state.accepts(shown)
+    and access.may_change(tx, shown.recorded_by)
+    and access.may_change(tx, (state.fragments.row(key) else shown).recorded_by)
 }
 
 fn check_has_history(state: State, key: (Text, Text)) {
