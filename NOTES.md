@@ -58,8 +58,9 @@
   is a repeat under the same `idempotency-key`.
 - A fragment from before history was kept starts with one `recorded` entry, which has its author, its
   first time, and the record as it stood at the upgrade. A label removed before then has no history.
-- A restore gets 401 without a sign-in, 403 from a `pending` account, and 400 if `version` is missing or
-  isn't a whole number, or the body has any other field. Then it's refused, in this order, with:
+- Like any write, a restore gets 401 without a sign-in, 403 from a `pending` account, and 413 for a body
+  over 64 KiB. It gets 400 if the body has another field, or if `version` is missing or isn't a whole
+  number, which has to fit in 64 bits and have no point or exponent. Then, in this order, it gets:
   1. 404 for an unknown dig, or a label with no history.
   2. 422 `unknown_version` for a version that the history lacks, such as 0 or -1.
   3. 422 `nothing_to_restore` for a removal.

@@ -64,9 +64,10 @@ the tightest: three pieces that overlap in pairs, with no zone in all three, cou
 
 ## History and reports
 
-Each accepted recording, correction and removal adds `{version, action, by, by_name, at, fragment}` to
-its label's history, where `fragment` is the record just afterward, or null. History outlasts a removal,
-and goes on if the label is used again. To publish a count, keep it as a report:
+Each accepted change adds `{version, action, by, by_name, at, fragment}` to its label's history. The
+action is `recorded`, `corrected`, `removed` or `restored`, and `fragment` is the record just afterward,
+or null. History outlasts a removal, and goes on if the label is used again. To publish a count, keep it
+as a report:
 
 ```sh
 api /digs/pit-91/reports --json '{"name": "season-1", "selection": "north"}'
@@ -83,8 +84,18 @@ from what it was, if either record is within the report's areas and species.
 and nothing is saved. 500,000 of the longest labels take 34 MB, so it also takes thousands of species
 to reach that.
 
-Data from before history was kept opens as it is. Once this build has changed a fragment or a template,
-or kept a report, an earlier build won't open the data, so back it up first if you may go back.
+To undo a mistake, restore a version from the label's history:
+
+```sh
+api /digs/pit-91/fragments/HC-3/restore --json '{"version": 1}'
+```
+
+The label gets that version's record, with its author and its first time, in place of any that it has
+now. **The version has to fit the template as it is today,** or it gets 422 as a find would. A volunteer
+may restore only a record of their own, and not over someone else's. NOTES.md lists every refusal.
+
+Data from earlier builds opens as it is. Once this build has changed a fragment or a template, or kept a
+report, an earlier build may not open the data, so back it up first if you may go back.
 
 ## Routes
 
@@ -99,6 +110,7 @@ Each role may do all that those above it may. A new account is `pending` until i
 | | `GET`, `POST /digs/:dig/fragments` | |
 | | `GET`, `PUT`, `DELETE /digs/:dig/fragments/:label` | Changes only their own. `PUT` takes no `label` |
 | | `GET /digs/:dig/fragments/:label/history` | Oldest first |
+| | `POST /digs/:dig/fragments/:label/restore` | `{version}`. Restores only their own |
 | | `GET`, `POST /digs/:dig/selections` | `{name, areas, combines}`, where `combines` names other selections |
 | | `GET`, `DELETE /digs/:dig/selections/:name` | Removes only their own |
 | | `GET /digs/:dig/selections/:name/fragments` | |
@@ -141,7 +153,7 @@ Proved of the count of any selection:
 Proved for every route, and also checked on each change before it's saved:
 - Only a curator changes a template or opens a dig, and neither is ever removed.
 - Only its author or a curator changes a fragment or a selection, and a corrected fragment keeps its
-  author and its time.
+  author and its time. Only a restore can replace a record with one that has another author or time.
 - A fragment is saved only if its template has its bone, side, zones and stage.
 - A fragment never changes without an entry in its history, which has who did it, when, and the record
   that it replaced. A template that's replaced is kept. Neither is ever edited or removed.
@@ -157,6 +169,12 @@ moment is the present records and templates, and that no change alters what it s
 A report's test of its areas and species is proved to agree with the count's. Looking a moment up is
 only tested, as is that a report names the moment that it counted.
 
+Proved of a restore, given the record that's found for its version: it's accepted just when the dig
+exists, that record fits its template, and the caller may change both it and any present record, unless
+the server is full. The label then has exactly that record and one more entry, and no other label
+changes. A refused one changes nothing. Finding a version's record is only tested, as is which error a
+refusal gets.
+
 Also proved: the check on a revised template passes just when all of its species' fragments fit it,
 and the check on a find just when its dig exists, it fits and its label is free.
 
@@ -167,12 +185,14 @@ Only tested:
 - Reading requests and writing replies. That includes reading a square such as "B7", treating a label
   the same in upper and lower case, and the pages of a list.
 - That a template, find, correction or selection is stored as it was sent, that a valid correction or
-  selection is accepted, and that a count, correction or removal goes to the record that was named.
+  selection is accepted, and that a count, correction, removal or restore goes to the record that was
+  named.
 - That recounting a report's fragments with its templates gives its count, and the list of its changes.
 - A history's versions, actions and names, and that its last entry shows the present record. That
   includes fragments from before history was kept, which test/upgrade.py reads from an older build's data.
 - Signing in, giving roles, and who may read.
-- Simultaneous requests, and that an acknowledged find, correction or report survives crashes and disk faults.
+- Simultaneous requests, and that an acknowledged find, correction, restore or report survives crashes
+  and disk faults.
 
 Random runs of requests are compared with a plain model of the service, and the count with a model
 that tries every way of rebuilding bodies. test/largest.py sends the largest requests to the built
@@ -200,4 +220,5 @@ fragments that has to pass over all 500,000 took 2 to 4 s.
 
 History is kept in memory. Each change adds about 200 bytes and the record or template that it replaced,
 so a removal no longer makes room in memory. At three quarters of the memory limit (`STET_MEMORY`, or
-the machine's), a write that adds data gets 507, though a fragment can still be removed.
+the machine's), a write that adds data gets 507, though a fragment can still be removed. A restore took
+under 10 ms in a history of 400,000 entries.
