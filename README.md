@@ -130,8 +130,9 @@ side, zone or stage, and 409 if its label is taken. NOTES.md has the finer rules
 
 ## What's proved, and what's tested
 
-The proofs take the store's word for what its tables do. They don't cover time or memory, so a count
-can still run out of either. It then gets an error, and never a partial answer.
+The proofs take the store's word for what its tables do. They don't cover time or memory, and only a
+count is proved not to stop on an internal error. A request that stops gets an error, and never a
+partial answer.
 
 Proved of the count of any selection:
 - It's given each of the dig's fragments that lies in one of the selection's areas, once, and no
@@ -142,7 +143,8 @@ Proved of the count of any selection:
   adds each species once.
 - The total is never more than any set of animals that could have left the fragments. So two pieces
   that could be one bone never count as two animals. That rests on the templates and the records being
-  true, as "Recording and counting" describes, which the service can't check.
+  true, as "Recording and counting" describes, and on no piece being recorded under two labels. The
+  service can't check either.
 - With the same templates, more fragments never give a lower total, whether they come from a new find
   or from more areas.
 - Each group of evidence lists different fragments of the selection. All have the bone, zone and side
@@ -152,47 +154,45 @@ Proved of the count of any selection:
 
 Proved for every route, and also checked on each change before it's saved:
 - Only a curator changes a template or opens a dig, and neither is ever removed.
-- Only its author or a curator changes a fragment or a selection, and a corrected fragment keeps its
-  author and its time. Only a restore can replace a record with one that has another author or time.
+- Only its author or a curator changes a fragment or a selection. A fragment keeps its author and its
+  time until it's removed, or a restore replaces it.
 - A fragment is saved only if its template has its bone, side, zones and stage.
-- A fragment never changes without an entry in its history, which has who did it, when, and the record
-  that it replaced. A template that's replaced is kept. Neither is ever edited or removed.
-- Only a curator keeps a report. It's saved with its count, and neither is ever edited or removed.
+- Each change to a fragment is saved with who made it, when, and the record that it replaced. A template
+  that's replaced is kept too. None of that history is ever edited or removed.
+- Only a curator keeps a report, and its saved count, areas and species never change or go away.
 
-Proved for every route, starting from an empty server: every present fragment fits its template, however
-that's revised. A revision is checked against a running tally of the names in use, which is proved to
-match the fragments. The server doesn't recount that tally when it opens its data.
+Proved for every route, starting from an empty server. The server doesn't check these of data that it
+opens, such as an earlier build's:
+- Every present fragment fits its template. A revised template passes its check just when all of that
+  species' present fragments fit it.
+- The saved history holds the records and templates of each earlier moment, and no later change alters
+  them. A report's fragments and templates are looked up there.
 
-A report has no copy of its fragments or templates. It names a moment, and they're looked up in the
-history. It's proved for every route, again from an empty server, that the stored history of the latest
-moment is the present records and templates, and that no change alters what it says of an earlier one.
-A report's test of its areas and species is proved to agree with the count's. Looking a moment up is
-only tested, as is that a report names the moment that it counted.
-
-Proved of a restore, given the record that's found for its version: it's accepted just when the dig
-exists, that record fits its template, and the caller may change both it and any present record, unless
-the server is full. The label then has exactly that record and one more entry, and no other label
-changes. A refused one changes nothing. Finding a version's record is only tested, as is which error a
-refusal gets.
-
-Also proved: the check on a revised template passes just when all of its species' fragments fit it,
-and the check on a find just when its dig exists, it fits and its label is free.
+Proved of a find and of a restore, on a server that has room:
+- A find passes its checks just when its dig exists, it fits its template, and its label is free.
+- A restore looks up a record for the version. It passes its checks just when there is one, the dig
+  exists, the record fits its template, and the caller may change both it and any present record.
+- An accepted restore leaves the label with exactly that record and one more history entry, and changes
+  no other label. A refused one changes nothing.
 
 Only checked on each change: the limits on the number of fragments, selections and reports, and that a
-report's moment isn't in the future.
+report isn't of a future moment.
 
 Only tested:
+- **Looking up the past.** So it isn't proved that a restore finds the version that you named, or that a
+  report shows the fragments and templates that it counted, or the right changes. Nor are a history's
+  versions, actions, names and records, or that its last entry shows the present record.
+- **That a report saves the right count:** that of its selection and species, which a recount of its
+  fragments with its templates would give.
+- That a valid request is accepted, and which error a refused one gets.
+- That a template, find, correction or selection is stored as it was sent, and that a request goes to
+  the dig, label or selection that it names.
 - Reading requests and writing replies. That includes reading a square such as "B7", treating a label
   the same in upper and lower case, and the pages of a list.
-- That a template, find, correction or selection is stored as it was sent, that a valid correction or
-  selection is accepted, and that a count, correction, removal or restore goes to the record that was
-  named.
-- That recounting a report's fragments with its templates gives its count, and the list of its changes.
-- A history's versions, actions and names, and that its last entry shows the present record. That
-  includes fragments from before history was kept, which test/upgrade.py reads from an older build's data.
 - Signing in, giving roles, and who may read.
 - Simultaneous requests, and that an acknowledged find, correction, restore or report survives crashes
   and disk faults.
+- Opening an earlier build's data, as test/upgrade.py does.
 
 Random runs of requests are compared with a plain model of the service, and the count with a model
 that tries every way of rebuilding bodies. test/largest.py sends the largest requests to the built
