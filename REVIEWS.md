@@ -39,3 +39,43 @@ README.md or NOTES.md names each of these gaps. I saw each happen.
   version named, even a curator's restore of it got 422. The ticket doesn't list that refusal either.
 - Two that the owner has already accepted still hold: NOTES.md's three pieces of femur count as two
   animals, and "аnn", with a Cyrillic letter, can join beside "ann".
+
+## 2027-01-08, at ca92e1d
+No new bug. The code is as it was for the review above, and its bug is still open.
+
+Tried, on the built server, where that review didn't look:
+- Accounts: changing a password, logging out, old tokens after a kill, roles above one's own, names with
+  invisible characters, and restarts with another `ADMIN_NAME`.
+- 8,000 steps on digs, species and labels that start with one another ("A", "A-", "A.0"), with templates
+  whose ages, bones and zones kept moving. Every history was right. Each of 228 reports had the right
+  fragments, changes and templates, and its evidence alone, recorded in a new dig, gave its count.
+- Repeated, escaped, null and misspelled JSON fields, templates with a million ages or zones, and
+  combining a million different areas.
+- Twenty callers racing for a dig's last five selections, and its last five reports. Five got each.
+- Reports of 480,000 animals: six at once, four under one `idempotency-key`, one whose curator was
+  demoted meanwhile (refused), and one while the server was told to stop (kept).
+- Going back to both earlier builds, and forward again. Each refused data that it would have spoiled.
+- Writes that failed at a limit on file size, data replaced or moved while in use, each file missing in
+  turn, and 20 flipped bits in the journal. The server refused to write or to start, or had every find.
+
+I didn't try changing the clock, so I saw no session or `idempotency-key` expire.
+
+### For the owner to decide
+I saw each of these happen. README.md or NOTES.md gives the rule behind all but the last.
+- **Should there be a way to shut out an admin?** boss's password was changed, as a thief could do.
+  Restarting with the first `ADMIN_PASSWORD` didn't bring it back. A new `ADMIN_NAME` made a second admin,
+  who got 403 on making boss `pending`. So a thief, or an admin who has left, keeps full access.
+- **Should a report's changes show a revised template?** With two left femurs, a report said 2. A curator
+  mistyped `left` as 11, and the count fell to 1, but the report's changes stayed empty. Only the log
+  says who revised a template, and when.
+- **Should one curator's template silently replace another's?** One added a tibia, and another, working
+  from the same original, added an ulna. Both got 200, and the tibia was gone. Unlike a fragment's lost
+  correction, it can't be read back unless a report used it.
+- **Should README.md's example give each end of the femur its own stages?** With its femur, a fused head
+  and an unfused knee count as two animals, even if they're of one bone. README.md warns of this further
+  down, but curators may copy the example.
+- **Is 30 s enough for a count?** NOTES.md says that several at once can time out, but so can one on an
+  idle server. It took 499,600 fragments of 1,249 species, each with 400 bones of 32 zones. A report of
+  them was kept in 33 s, though ten at once all got 503. Recording went on meanwhile.
+- **Should a mistyped filter be refused?** A count with `?specie=cat`, or an empty `?species=`, gets 200
+  with the total of every species. The reply does list them. A mistyped field in a body gets 400.
