@@ -869,6 +869,40 @@ test "only a curator restores a version over someone else's find" with scenarios
   })
 }
 
+test "a restore waits until another find has been removed from its label" with scenarios {
+  with_pit(ann => {
+    (boss, bob, path) = (log_in("boss"), member("bob", :volunteer), "/digs/pit/fragments/HC-4")
+    _ = set_up_north(boss)
+    anns = record(ann, find_json("HC-4", "B8", 125, hc_1))
+    expect boss.delete(path).status() == 204
+    bobs = record(bob, find_json("HC-4", "B8", 125, dire_atlas + `,"zones":["dorsal-arch"]`))
+    expect refusal(restore(boss, "HC-4", 1)) == (409, "label_taken")
+    expect refusal(restore(ann, "HC-4", 1)) == (403, "not_yours")
+    expect boss.get(path).body == bobs.body and history_of(boss, "HC-4").int_at("items.size") == 3
+    counted = count(boss, "north")
+    expect counted.int_at("animals") == 3 and counted.int_at("fragment_count") == 4
+
+    expect boss.delete(path).status() == 204 and restore(boss, "HC-4", 1).body == anns.body
+    expect count(boss, "north").int_at("animals") == 4
+    expect refusal(restore(boss, "HC-4", 3)) == (409, "label_taken")
+  })
+}
+
+test "a volunteer's later find is another find, and a correction of it isn't" with scenarios {
+  with_pit(ann => {
+    path = "/digs/pit/fragments/HC-5"
+    expect record(ann, find_json("HC-5", "F1", 10)).status() == 201
+    expect ann.delete(path).status() == 204
+    scenarios.wait(1s)
+    expect record(ann, find_json("HC-5", "F1", 20)).status() == 201
+    expect refusal(restore(ann, "HC-5", 1)) == (409, "label_taken")
+
+    expect ann.put(path, correction("F1", 30)).status() == 200
+    back = restore(ann, "HC-5", 3)
+    expect back.status() == 200 and back.int_at("depth_cm") == 20
+  })
+}
+
 test "when a version is restored just as its label is used again, only one of those succeeds"
     with scenarios {
   with_pit(ann => {

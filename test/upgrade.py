@@ -2,6 +2,10 @@
 # Opens data that earlier builds wrote. On the last that kept no history, ann recorded HC-1 to HC-4
 # at 10 cm, and then boss corrected HC-1 to 20 cm and removed HC-4. On the last that had no restores,
 # boss went on to correct HC-1 to 30 cm, remove it, and use its label for a find at 40 cm.
+#
+# displaced-find.zip is other data, from the last build whose restores could replace another find. boss
+# removed ann's femur, HC-1, and bob used its label for an atlas. boss then kept a report, restored the
+# femur, and changed the template's `left` from 1 to 11.
 import os
 import tempfile
 import zipfile
@@ -99,11 +103,31 @@ def check_restore(name, actions):
         server.wait()
 
 
+def check_displaced_find():
+    server = start_on("displaced-find.zip")
+    try:
+        boss = Client(Client().call(200, "POST", "/login", LOGIN)["token"])
+        path = f"{FRAGMENTS}/HC-1"
+        history = items(boss, f"{path}/history")
+        assert [entry["action"] for entry in history] == ["recorded", "removed", "recorded", "restored"]
+        anns, bobs = history[0]["fragment"], history[2]["fragment"]
+        assert (anns["bone"], bobs["bone"]) == ("femur", "atlas")
+        assert boss.call(200, "GET", path) == anns and items(boss, f"{REPORT}/fragments") == [bobs]
+
+        assert boss.call(409, "POST", f"{path}/restore", {"version": 3})["error"] == "label_taken"
+        boss.call(204, "DELETE", path)
+        assert boss.call(200, "POST", f"{path}/restore", {"version": 3}) == bobs
+    finally:
+        server.kill()
+        server.wait()
+
+
 def main():
     os.umask(0o077)
     check_history_and_reports()
     check_restore("before-history.zip", ["recorded"])
     check_restore("before-restores.zip", ["recorded", "corrected", "removed", "recorded"])
+    check_displaced_find()
 
 
 if __name__ == "__main__":
