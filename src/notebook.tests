@@ -81,6 +81,7 @@ pub fn Notebook.restore(edit self, entry: Entry, version: Int) -> Int {
   present = @entry(entry.dig, entry.label) else shown
   if entry.author != :boss and [shown, present].any(it => it.author != entry.author) { return 403 }
   if not @accepts(shown) { return 422 }
+  if present.recorded_on_line != shown.recorded_on_line { return 409 }
 
   @entries.retain(it => it != present)
   @entries.push(shown)

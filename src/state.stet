@@ -283,15 +283,14 @@ pub State is saved_state.Stored {
     kept_by_author = tx.keeps_rule("only its author or a curator changes a fragment", by_author)
     proved require kept_by_author
 
-    // Otherwise a new find could take the place of one that has the same label.
-    same_record = fragments.all_changes(before.fragments, ((dig, label), mistaken, corrected) => {
+    // Otherwise one find could take the place of another that has the same label.
+    same_record = fragments.all_changes(before.fragments, (_, mistaken, corrected) => {
       (some(was), some(now)) = (mistaken, corrected) else return true
-      (now.recorded_by == was.recorded_by and now.recorded_at == was.recorded_at)
-        or history.get((dig, label, revision))?.restored_from is not none
+      now.recorded_by == was.recorded_by and now.recorded_at == was.recorded_at
     })
 
     kept_same_record =
-      tx.keeps_rule("only a restore changes a fragment's author or time", same_record)
+      tx.keeps_rule("a fragment keeps its author and time until it's removed", same_record)
     proved require kept_same_record
 
     all_fit = fragments.all_changes(before.fragments, ((dig, _), _, new) => {

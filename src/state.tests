@@ -162,7 +162,7 @@ test "only its author or a curator changes a fragment" {
   }
 }
 
-test "only a restore changes a fragment's author or time" {
+test "a fragment keeps its author and time until it's removed" {
   jaw = fragment_of("wolf", "jaw")
   for (corrected, allowed) in [
     (jaw, true),
@@ -174,18 +174,22 @@ test "only a restore changes a fragment's author or time" {
 }
 
 // Returns whether this member may leave `record` as a restore of that revision. Ann's femur was
-// revision 1 and was removed, and Bo then used its label for a jaw, in revision 3.
+// revision 1 and was removed, and Bo then used its label for a jaw, in revision 3. If the label
+// `is_free`, that was removed too.
 fn may_restore(
   user_id: Str,
   role: Role,
   record: Fragment?,
   revision: Int,
   label: Str = "1",
+  is_free: Bool = true,
 ) -> Bool {
   var before = with_template("wolf", samples.wolf())
   before.set("1", fragment_of("wolf", "femur"))
   before.set("1", none)
   before.set("1", fragment_of("wolf", "jaw", "bo"), "bo")
+  if is_free { before.set("1", none, "bo") }
+
   is_allowed_from(before, user_id, role, state => {
     state.set_fragment(("pit", label), record, user_id, Moment.epoch(), restored_from: revision)
   })
@@ -199,14 +203,16 @@ test "a restore puts back a record that its label had" {
   expect not may_restore("cy", :curator, femur, 1, label: "2")
   expect not may_restore("cy", :curator, Fragment { ..femur, depth_cm: 1 }, 1)
   expect not may_restore("cy", :curator, Fragment { ..femur, recorded_by: "cy" }, 1)
-  expect not may_restore("cy", :curator, none, 2)
-  expect not may_restore("cy", :curator, fragment_of("wolf", "jaw", "bo"), 4)
+  expect not may_restore("cy", :curator, none, 2, is_free: false)
+  expect not may_restore("cy", :curator, fragment_of("wolf", "jaw", "bo"), 4, is_free: false)
 }
 
-test "a volunteer restores only their own record, and not over anyone else's" {
-  expect may_restore("bo", :volunteer, fragment_of("wolf", "jaw", "bo"), 3)
-  for id in ["ann", "bo"] {
-    expect not may_restore(id, :volunteer, fragment_of("wolf", "femur"), 1)
+test "a volunteer restores only their own record, and nobody restores over another find" {
+  femur = fragment_of("wolf", "femur")
+  expect may_restore("bo", :volunteer, fragment_of("wolf", "jaw", "bo"), 3, is_free: false)
+  expect may_restore("ann", :volunteer, femur, 1) and not may_restore("bo", :volunteer, femur, 1)
+  for (id, role) in [("ann", Role.volunteer), ("bo", Role.volunteer), ("cy", Role.curator)] {
+    expect not may_restore(id, role, femur, 1, is_free: false)
   }
 }
 
