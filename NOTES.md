@@ -12,10 +12,6 @@
   can lower a count. Only adding a find never does.
 - **Will a dig have hundreds of species with very detailed templates?** Then several counts of all of
   it at once can time out (README.md has the times), and each species has to be counted separately.
-- **May a version be restored once its template has lost something that it names?** Not here, by
-  rule 5. A curator has to put that back in the template first.
-- **May a volunteer restore their own version over someone else's record?** Not here, by rule 6. It
-  arises when a label has been used again, and a curator may do it.
 
 ## Rules that must always hold
 1. The count is never more than the animals that could have left the fragments. So fragments that
@@ -36,6 +32,7 @@
 11. An accepted restore leaves the label with exactly the record that the version shows, and touches no
     other label.
 12. A refused restore changes nothing, and adds nothing to the history.
+13. A find stays a present record, with its author and first time, until someone removes it.
 
 ## Other rules
 - A name has 1 to 64 lower-case letters, digits and hyphens. A path with any other name gets 404.
@@ -66,11 +63,12 @@
   3. 422 `nothing_to_restore` for a removal.
   4. 403 `not_yours` for a volunteer, if the version or the label's present record is someone else's.
   5. 422 `unknown_bone`, `unknown_side`, `unknown_zone` or `unknown_stage`, if the template now lacks it.
-  6. 409 if the label has no record now, and the server has its 500,000 fragments.
-  7. 507 if the server's memory or disk is full, as for any write.
+  6. 409 `label_taken` if the label holds another find, even for a curator.
+  7. 409 if the label has no record now, and the server has its 500,000 fragments.
+  8. 507 if the server's memory or disk is full, as for any write.
 - A volunteer may restore their own version even if it was a curator who corrected or removed it.
-- A restore replaces the label's present record with no warning, even if that's another find. That one
-  stays in the history, and can be restored in turn.
+- Two records are of one find if they have the same `recorded_by` and `recorded_at`, to the millisecond.
+  A restore replaces a record of the same find with no warning, and that one stays in the history.
 - A report can't be withdrawn, since a paper may cite it. A curator keeps another under a new name.
 - Only a curator keeps a report. It's refused with 404 for its dig, then 409 for its name, and then 422
   for its selection or its species. One of a species that has a template but no fragments counts 0.

@@ -90,9 +90,10 @@ To undo a mistake, restore a version from the label's history:
 api /digs/pit-91/fragments/HC-3/restore --json '{"version": 1}'
 ```
 
-The label gets that version's record, with its author and its first time, in place of any that it has
-now. **The version has to fit the template as it is today,** or it gets 422 as a find would. A volunteer
-may restore only a record of their own, and not over someone else's. NOTES.md lists every refusal.
+The label gets that version's record, with its author and its first time. **While the label holds another
+find, a restore gets 409 `label_taken`,** so that find has to be removed first. **The version has to fit
+the template as it is today,** or it gets 422 as a find would. A volunteer may restore only a record of
+their own. NOTES.md lists every refusal.
 
 Data from earlier builds opens as it is. Once this build has changed a fragment or a template, or kept a
 report, an earlier build may not open the data, so back it up first if you may go back.
@@ -155,7 +156,7 @@ Proved of the count of any selection:
 Proved for every route, and also checked on each change before it's saved:
 - Only a curator changes a template or opens a dig, and neither is ever removed.
 - Only its author or a curator changes a fragment or a selection. A fragment keeps its author and its
-  time until it's removed, or a restore replaces it.
+  time until it's removed, so no find takes another's place.
 - A fragment is saved only if its template has its bone, side, zones and stage.
 - Each change to a fragment is saved with who made it, when, and the record that it replaced. A template
   that's replaced is kept too. None of that history is ever edited or removed.
@@ -171,7 +172,8 @@ opens, such as an earlier build's:
 Proved of a find and of a restore, on a server that has room:
 - A find passes its checks just when its dig exists, it fits its template, and its label is free.
 - A restore looks up a record for the version. It passes its checks just when there is one, the dig
-  exists, the record fits its template, and the caller may change both it and any present record.
+  exists, the record fits its template, the caller may change it, and any present record has the same
+  author and time.
 - An accepted restore leaves the label with exactly that record and one more history entry, and changes
   no other label. A refused one changes nothing.
 

@@ -128,8 +128,12 @@ fn put_back(edit state: State, tx: Tx, key: (Text, Text), version: Int) -> Fragm
 
   // Since that version, someone else may have used the label, or the template may have been
   // revised.
-  if state.fragments.get(key) is some(present) { access.check_may_change(tx, present.recorded_by) }
+  present = state.fragments.get(key) else fragment
+  access.check_may_change(tx, present.recorded_by)
   fragments.check_fits(state, fragment)
+  if present.recorded_by != fragment.recorded_by or present.recorded_at != fragment.recorded_at {
+    fail error.conflict("another find has that label now", code: "label_taken")
+  }
 
   state.set_fragment(key, fragment, tx.user_id, tx.now, restored_from: revision)
   fragment
@@ -144,7 +148,9 @@ spec fn may_restore(state: State, tx: Tx, key: (Text, Text), version: Int) -> Bo
     and shown_by(state, key, version) is some(shown)
     and state.accepts(shown)
     and access.may_change(tx, shown.recorded_by)
-    and access.may_change(tx, (state.fragments.row(key) else shown).recorded_by)
+    and if state.fragments.row(key) is some(present) {
+      present.recorded_by == shown.recorded_by and present.recorded_at == shown.recorded_at
+    }
 }
 
 fn check_has_history(state: State, key: (Text, Text)) {

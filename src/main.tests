@@ -824,6 +824,14 @@ test "a restore's refusals come in order" with scenarios {
     expect refusal(restore(ann, "1", 2)) == (422, "nothing_to_restore")
     expect refusal(restore(ann, "1", 1)) == (403, "not_yours")
     expect refusal(restore(boss, "1", 1)) == (422, "unknown_bone")
+
+    // Those all come before the refusal for another find.
+    expect record(ann, find_json("1", what: `"species":"wolf","bone":"rib"`)).status() == 201
+    expect refusal(restore(boss, "1", 2)) == (422, "nothing_to_restore")
+    expect refusal(restore(ann, "1", 1)) == (403, "not_yours")
+    expect refusal(restore(boss, "1", 1)) == (422, "unknown_bone")
+    expect boss.put("/templates/wolf", wolf_json).status() == 200
+    expect refusal(restore(boss, "1", 1)) == (409, "label_taken")
   })
 }
 
@@ -852,7 +860,7 @@ test "a version isn't restored while its template lacks something that it names"
   })
 }
 
-test "only a curator restores a version over someone else's find" with scenarios {
+test "nobody restores a version over someone else's find" with scenarios {
   with_pit(ann => {
     (bo, cy, path) = (member("bo", :volunteer), member("cy", :curator), "/digs/pit/fragments/1")
     anns = record(ann, find_json("1"))
@@ -860,6 +868,9 @@ test "only a curator restores a version over someone else's find" with scenarios
     bos = record(bo, find_json("1", "B2"))
     expect refusal(restore(ann, "1", 1)) == (403, "not_yours") and ann.get(path).body == bos.body
 
+    expect refusal(restore(cy, "1", 1)) == (409, "label_taken") and ann.get(path).body == bos.body
+
+    expect bo.delete(path).status() == 204
     expect restore(cy, "1", 1).body == anns.body and ann.get(path).body == anns.body
     expect bo.put(path, correction()).status() == 403
     expect refusal(restore(bo, "1", 3)) == (403, "not_yours")
@@ -907,13 +918,14 @@ test "when a version is restored just as its label is used again, only one of th
     with scenarios {
   with_pit(ann => {
     (bo, path) = (member("bo", :volunteer), "/digs/pit/fragments/1")
+    (restorer, refused) = each((ann, 403), (log_in("boss"), 409))
     expect record(ann, find_json("1")).status() == 201 and ann.delete(path).status() == 204
     replies = simulate(only: [], () => tasks.map_index(2, i => {
-      if i == 0 { restore(ann, "1", 1) } else { record(bo, find_json("1", "B2")) }
+      if i == 0 { restore(restorer, "1", 1) } else { record(bo, find_json("1", "B2")) }
     }))
 
     statuses = replies.map(reply => reply.status())
-    expect statuses == [200, 409] or statuses == [403, 201]
+    expect statuses == [200, 409] or statuses == [refused, 201]
     expect ann.get(path).body == replies[Int(statuses[1] == 201)].body
     expect history_of(ann, "1").int_at("items.size") == 3
   })

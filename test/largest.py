@@ -130,9 +130,12 @@ def check_reports(token):
 
 
 def check_restores(token):
-    """Puts back the record that check_reports removed, which takes no more room, and one that does."""
-    label = longest("hc", FRAGMENTS - 1)
-    timed(token, 200, "POST", f"/digs/pit/fragments/{label}/restore", {"version": 1})
+    """Puts back the record that check_reports removed, then one that needs no room, and one that does."""
+    path = f"/digs/pit/fragments/{longest('hc', FRAGMENTS - 1)}"
+    assert timed(token, 409, "POST", f"{path}/restore", {"version": 1})["error"] == "label_taken"
+    Client(token).call(204, "DELETE", path)
+    for _ in range(2):
+        timed(token, 200, "POST", f"{path}/restore", {"version": 1})
     assert timed(token, 200, "GET", "/digs/pit/reports/all/changes")["items"] == []
 
     is_full = FRAGMENTS == MAX_FRAGMENTS
