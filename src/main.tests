@@ -722,6 +722,29 @@ test "README.md's count stays checkable, whatever happens after it's published" 
   })
 }
 
+// Returns whether the reply is a 400 whose message begins by naming this part of the query.
+fn refuses_name(reply: Reply, name: Str) -> Bool {
+  reply.status() == 400 and reply.text_at("message").starts_with("{name}: ")
+}
+
+test "a mistyped or misplaced filter is refused, and not ignored" with scenarios {
+  with_pit(_ => {
+    (boss, north) = (log_in("boss"), "/digs/pit/selections/north/count")
+    _ = set_up_north(boss)
+    expect refuses_name(boss.get("{north}?specie=dire-wolf"), "specie")
+    expect refuses_name(boss.get("{north}?species="), "species")
+    expect refuses_name(boss.get("{north}?species=dire-wolf&max_depth_cm=130"), "max_depth_cm")
+    expect boss.get("{north}?species=dire-wolf").body == north_count
+
+    expect refuses_name(boss.get("/digs/pit/fragments?species=dire-wolf"), "species")
+    expect column(boss.get("/digs/pit/fragments?from=&limit=2"), "label") == ["HC-1", "HC-2"]
+
+    asked = `{"name":"season-1","selection":"north"}`
+    expect refuses_name(boss.post("/digs/pit/reports?species=dire-wolf", asked), "species")
+    expect boss.get("/digs/pit/reports").json_at("items") == "[]"
+  })
+}
+
 fn restore(by: TestClient, label: Str, version: Int) -> Reply {
   by.post("/digs/pit/fragments/{label}/restore", json.object().put("version", version).finish())
 }
