@@ -745,6 +745,79 @@ test "a mistyped or misplaced filter is refused, and not ignored" with scenarios
   })
 }
 
+const lists: List<Text> = [
+  "/members",
+  "/templates",
+  "/digs",
+  "/digs/pit/fragments",
+  "/digs/pit/fragments/1/history",
+  "/digs/pit/selections",
+  "/digs/pit/selections/all/fragments",
+  "/digs/pit/reports",
+  "/digs/pit/reports/a/fragments",
+  "/digs/pit/reports/a/changes",
+]
+
+// Returns up to three names, each of which some route takes or nearly takes.
+fn draw_names(edit rng: Rng) -> List<Text> {
+  var names = List<Text>()
+  for name in ["species", "limit", "from"] {
+    match rng.below(9) {
+      0..=2 => names.push(name)
+      3 => names.push(name.upper_ascii())
+      4 => names.push(name[..1 + rng.below(name.size - 1)])
+      5 => names.push(name + ["s", "[]", " ", ".x", "é"][rng.below(5)])
+      else => {}
+    }
+  }
+
+  rng.shuffle(edit names)
+  names
+}
+
+// Returns a query with these names, some of which have an escape that they don't need. A name has a
+// good value if it's `known`, and otherwise may have an empty one, or none.
+fn draw_query(edit rng: Rng, names: [Text], known: [Text]) -> Text {
+  var parts = List<Text>()
+  for name in names {
+    var part = name.percent_encode()
+    if rng.below(4) == 0 { part = "%{Int(name[0]).hex(2)}{part[1..]}" }
+
+    good = if name == "species" { "=wolf" } else { "=1" }
+    parts.push(part + if known.has(name) { good } else { [good, "=", ""][rng.below(3)] })
+  }
+
+  parts.join("&")
+}
+
+test "a count, a list or a new report accepts a query just if it takes every name" (seed: u64)
+    with scenarios {
+  set_time_limit(5m)
+  with_pit(ann => {
+    var rng = random.new(seed), routes = lists.map(path => (path, Set<Text>.of(["limit", "from"])))
+    routes.push(("/digs/pit/selections/all/count", Set<Text>.of(["species"])))
+    boss = log_in("boss")
+    expect select(ann, everywhere).status() == 201 and record(ann, find_json("1")).status() == 201
+    expect keep(boss, "a").status() == 201
+
+    for (path, known) in routes {
+      names = draw_names(edit rng)
+      reply = boss.get("{path}?{draw_query(edit rng, names, known.keys())}")
+      if names.first_where(name => not known.has(name)) is some(unknown) {
+        expect refuses_name(reply, unknown)
+      } else {
+        expect reply.status() == 200
+      }
+    }
+
+    sent = draw_names(edit rng)
+    asked = `{"name":"b","selection":"all"}`
+    kept = boss.post("/digs/pit/reports?{draw_query(edit rng, sent, [])}", asked)
+    expect if sent.is_empty() { kept.status() == 201 } else { refuses_name(kept, sent[0]) }
+    expect (boss.get("/digs/pit/reports/b").status() == 200) == sent.is_empty()
+  })
+}
+
 fn restore(by: TestClient, label: Str, version: Int) -> Reply {
   by.post("/digs/pit/fragments/{label}/restore", json.object().put("version", version).finish())
 }
