@@ -12,6 +12,8 @@
   can lower a count. Only adding a find never does.
 - **Will a dig have hundreds of species with very detailed templates?** Then several counts of all of
   it at once can time out (README.md has the times), and each species has to be counted separately.
+- **Should every route refuse a query that it doesn't take?** Only counts, lists and keeping a report
+  do. The rest ignore one, so reading a kept report with `?species=cat` gives the whole report.
 
 ## Rules that must always hold
 1. The count is never more than the animals that could have left the fragments. So fragments that
@@ -92,4 +94,7 @@
   to 500,000 present fragments. One more selection, report or fragment gets 409.
 - A page has up to 100 items, or up to 1,000 with `limit`. It has fewer if they're large, so a list
   has ended only when `next` is null.
+- A name in a query that's refused gets its 400 after any 401 or 403, and before a 404 for a dig or a
+  selection that doesn't exist. The message and `field` give the first such name. An empty `from` is the
+  first page, and an empty `limit` gets 400.
 - Signing up, logging in and changing a password give `role` as a rank, from 0 (pending) to 3 (admin).

@@ -126,8 +126,11 @@ Each role may do all that those above it may. A new account is `pending` until i
 | `admin` | | Outranks curators |
 
 A list is `{items, next}`, and takes `?limit=` and `?from=NEXT`. It goes on until `next` is null, even
-after a short page. An error is `{error, message}`. A find gets 422 if its template lacks its bone,
-side, zone or stage, and 409 if its label is taken. NOTES.md has the finer rules and the limits.
+after a short page. A count takes only `?species=`, and keeping a report takes no query. Any other name
+in one of those three kinds of query gets 400, and so does an empty `species`.
+
+An error is `{error, message}`. A find gets 422 if its template lacks its bone, side, zone or stage, and
+409 if its label is taken. NOTES.md has the finer rules and the limits.
 
 ## What's proved, and what's tested
 
@@ -190,7 +193,7 @@ Only tested:
 - That a template, find, correction or selection is stored as it was sent, and that a request goes to
   the dig, label or selection that it names.
 - Reading requests and writing replies. That includes reading a square such as "B7", treating a label
-  the same in upper and lower case, and the pages of a list.
+  the same in upper and lower case, the names in a query, and the pages of a list.
 - Signing in, giving roles, and who may read.
 - Simultaneous requests, and that an acknowledged find, correction, restore or report survives crashes
   and disk faults.

@@ -12,6 +12,7 @@ import ./counting { Group }
 import ./grid
 import ./names { Name }
 import ./pieces { Description, Piece, Span }
+import ./queries
 import ./selections
 import ./skeleton { Side, Template }
 import ./state { database, Fragment, Selection, State }
@@ -46,9 +47,11 @@ pub data Evidence {
 // A zone that all of the fragments have, and how many of it one body has.
 pub data Repeated { bone: Name, zone: Name, side: Side?, per_body: Int }
 
-data Only is http.Query { species: Name? }
+data Only { species: Name? }
+Only is http.Query { null_is_none = false }  // An empty name is refused, and isn't every species.
 
 fn count(_: Volunteer, request: Request, dig: Name, name: Name, only: Only) -> Report {
+  queries.check_names(request, ["species"])
   database.read(request, state => {
     count_in(state, Scope { dig, selection: selections.find(state, dig, name), only: only.species })
   })

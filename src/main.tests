@@ -745,18 +745,22 @@ test "a mistyped or misplaced filter is refused, and not ignored" with scenarios
   })
 }
 
-const lists: List<Text> = [
-  "/members",
-  "/templates",
-  "/digs",
-  "/digs/pit/fragments",
-  "/digs/pit/fragments/1/history",
-  "/digs/pit/selections",
-  "/digs/pit/selections/all/fragments",
-  "/digs/pit/reports",
-  "/digs/pit/reports/a/fragments",
-  "/digs/pit/reports/a/changes",
-]
+// Returns the path of every list, in a dig that has this label, this report and the selection
+// "all".
+fn lists(dig: Str, label: Str, report: Str) -> List<Text> {
+  [
+    "/members",
+    "/templates",
+    "/digs",
+    "/digs/{dig}/fragments",
+    "/digs/{dig}/fragments/{label}/history",
+    "/digs/{dig}/selections",
+    "/digs/{dig}/selections/all/fragments",
+    "/digs/{dig}/reports",
+    "/digs/{dig}/reports/{report}/fragments",
+    "/digs/{dig}/reports/{report}/changes",
+  ]
+}
 
 // Returns up to three names, each of which some route takes or nearly takes.
 fn draw_names(edit rng: Rng) -> List<Text> {
@@ -794,7 +798,8 @@ test "a count, a list or a new report accepts a query just if it takes every nam
     with scenarios {
   set_time_limit(5m)
   with_pit(ann => {
-    var rng = random.new(seed), routes = lists.map(path => (path, Set<Text>.of(["limit", "from"])))
+    var rng = random.new(seed)
+    var routes = lists("pit", "1", "a").map(path => (path, Set<Text>.of(["limit", "from"])))
     routes.push(("/digs/pit/selections/all/count", Set<Text>.of(["species"])))
     boss = log_in("boss")
     expect select(ann, everywhere).status() == 201 and record(ann, find_json("1")).status() == 201
@@ -1371,6 +1376,12 @@ fn set_up_dig(name: Str) -> Customer {
   expect volunteer.put("{dig}/fragments/{name}", correction(what: what)).status() == 200
   expect volunteer.post("{dig}/fragments/{name}/restore", `{"version":1}`).status() == 200
   expect volunteer.get("{dig}/reports/season/templates/{species}").status() == 200
+
+  // These tests can't see inside a `Wanted`, so they need a request to copy.
+  for path in lists(species, name, "season") {
+    expect curator.get("{path}?from=&limit=1").status() == 200
+  }
+
   Customer {
     people: [curator, volunteer, newcomer],
     refused: [

@@ -1,12 +1,25 @@
 // How every list is asked for and sent.
+import format { Flat }
 import json { Json }
-import server/http
+import server/http { Input, Request }
 import server/store
+import ./queries
 
 pub type PageSize = Int where 1 <= it <= 1_000
 
 // `from` is the `next` of the page before.
-pub data Wanted is http.Query { from: Text = "", limit: PageSize = 100 }
+pub data Wanted { from: Text = "", limit: PageSize = 100 }
+
+data InQuery is http.Query { wanted: Flat<Wanted> }
+
+// Every list takes a Wanted, so none can ignore a filter.
+pub Wanted is Input {
+  source = :query
+  fn read(request: Request, _name: Str) -> Wanted {
+    queries.check_names(request, ["from", "limit"])
+    request.any_sent().read<InQuery>().wanted.value
+  }
+}
 
 pub data Page<T> { items: List<T>, next: Text? }
 pub Page<T: Json> is Json { writes_null = true }

@@ -9,6 +9,7 @@ import ./digs
 import ./grid { Area }
 import ./names { Name }
 import ./paging { Page, Wanted }
+import ./queries
 import ./state { Areas, database, KeptReport, State }
 
 pub fn add_routes(edit router: http.Router<Text>) {
@@ -35,6 +36,7 @@ data Draft { areas: Areas, revision: Int, animals: Int, count: RawJson }
 // It counts a snapshot before the write, so that others can go on recording. The history has
 // whatever they change meanwhile.
 fn keep(caller: Curator, request: Request, dig: Name, new: NewReport) -> Response {
+  queries.check_names(request, [])
   draft = database.read(
     request,
     state => draft_of(state, dig, new),
