@@ -722,6 +722,36 @@ test "README.md's count stays checkable, whatever happens after it's published" 
   })
 }
 
+test "a report's changes name the species whose template is no longer the one that it used"
+    with scenarios {
+  with_pit(ann => {
+    (boss, season) = (log_in("boss"), "/digs/pit/reports/season-1")
+    _ = set_up_north(boss)
+    expect record(ann, find_json("HC-4", "B8", 125, hc_1)).status() == 201
+    kept = boss.post("/digs/pit/reports", `{"name":"season-1","selection":"north"}`)
+    expect kept.int_at("count.animals") == 4
+    expect ann.get("{season}/changes").json_at("revised") == "[]"
+
+    mistyped = dire_wolf.replace(`"left":1`, `"left":11`)
+    revised = `{"items":[],"next":null,"revised":["dire-wolf"]}`
+    expect boss.put("/templates/dire-wolf", mistyped).status() == 200
+    expect count(ann, "north").int_at("animals") == 2 and ann.get(season).body == kept.body
+    expect ann.get("{season}/changes").body == revised
+
+    // It didn't count these, whether they were defined before it or after.
+    expect boss.put("/templates/cat", dire_wolf).status() == 201
+    for species in ["cat", "wolf"] {
+      expect boss.put("/templates/{species}", mistyped).status() == 200
+    }
+
+    expect ann.get("{season}/changes").body == revised
+
+    expect boss.put("/templates/dire-wolf", dire_wolf).status() == 200
+    expect ann.get("{season}/changes").json_at("revised") == "[]"
+    expect count(ann, "north").int_at("animals") == 4
+  })
+}
+
 // Returns whether the reply is a 400 whose message begins by naming this part of the query.
 fn refuses_name(reply: Reply, name: Str) -> Bool {
   reply.status() == 400 and reply.text_at("message").starts_with("{name}: ")

@@ -113,6 +113,7 @@ def check_displaced_find():
         anns, bobs = history[0]["fragment"], history[2]["fragment"]
         assert (anns["bone"], bobs["bone"]) == ("femur", "atlas")
         assert boss.call(200, "GET", path) == anns and items(boss, f"{REPORT}/fragments") == [bobs]
+        assert boss.call(200, "GET", f"{REPORT}/changes")["revised"] == ["wolf"]
 
         assert boss.call(409, "POST", f"{path}/restore", {"version": 3})["error"] == "label_taken"
         boss.call(204, "DELETE", path)
