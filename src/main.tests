@@ -1188,12 +1188,14 @@ test "finds, corrections, removals, restores and revisions go as in a notebook" 
   })
 }
 
-// Reads a list in pages of two.
-fn paged(client: TestClient, path: Str) -> List<json.Doc> {
+// Reads a list in pages of two. Each has to have `revised`, if that's given.
+fn paged(client: TestClient, path: Str, revised: List<Text>? = none) -> List<json.Doc> {
   var items = List<json.Doc>(), from = ""
   loop {
     page = client.get("{path}?limit=2&from={from}")
     expect page.int_at("items.size") <= 2
+    if revised is some(names) { expect page.json_at("revised") == json.encode(names) }
+
     for i in 0..page.int_at("items.size") { items.push(json.parse(page.json_at("items.{i}"))) }
 
     if page.json_at("next") == "null" { return items }
@@ -1300,7 +1302,8 @@ fn expect_report(client: TestClient, path: Str, published: notebook.Published, b
     }
   }
 
-  (changes, labels) = (paged(client, "{path}/changes"), published.changed_labels(book))
+  (labels, revised) = (published.changed_labels(book), published.revised_species(book))
+  changes = paged(client, "{path}/changes", revised)
   expect changes.size == labels.size
   for at, label in labels {
     expect changes[at].at("label").text() == label
@@ -1345,6 +1348,41 @@ test "histories and reports are as in a notebook, and in copies of it" (seed: u6
     for (path, body, published) in kept {
       expect ann.get(path).body == body
       expect_report(ann, path, published, book)
+    }
+  })
+}
+
+test "whenever a count has moved since a report, its changes say why" (seed: u64) with scenarios {
+  set_time_limit(5m)
+  with_pit(ann => {
+    var rng = random.new(seed)
+    boss = log_in("boss")
+    expect select(ann, everywhere).status() == 201
+    for label in 0..4 { expect record(ann, find_json("{label}")).status() == 201 }
+
+    for round in 0..10 {
+      kept = keep(boss, "{round}")
+      for _ in 0..=rng.below(2) {
+        reply = if rng.below(3) == 0 {
+          side = ["left", "right"][rng.below(2)]
+          ann.put(
+            "/digs/pit/fragments/{rng.below(4)}",
+            correction(what: femur.replace("left", side)),
+          )
+        } else {
+          boss.put(
+            "/templates/wolf",
+            wolf_json.replace(`"left":1,`, "\"left\":{1 + rng.below(4)},"),
+          )
+        }
+
+        expect reply.status() == 200
+      }
+
+      if count(ann, "all").body != kept.json_at("count") {
+        changes = ann.get("/digs/pit/reports/{round}/changes")
+        expect changes.int_at("items.size") > 0 or changes.json_at("revised") == `["wolf"]`
+      }
     }
   })
 }
