@@ -77,6 +77,9 @@
 - A report's changes compare whole records. So a label that was removed and recorded again is among
   them, since it has a new time, and so is one whose zones were put in another order. One that's
   restored to the record that the report saw isn't.
+- `revised` is in order of name, and compares whole templates. So one whose bones were put in another
+  order is in it, and one that was put back as it was isn't. A species of which the report counted no
+  fragment never is, even if the report was of that species alone.
 - A repeat of a report's request under the same `idempotency-key` gets the first reply, or 409
   `already_done` if that was over 1 MiB.
 - Every template that's replaced is kept, but can only be read through a report that used it.

@@ -78,7 +78,8 @@ api /digs/pit-91/reports/season-1/changes
 
 A report is `{name, selection, areas, species, kept_by, kept_at, count}`. It can't be edited or removed,
 and it outlasts its selection. Its changes are `{label, then, now}`, for each label whose record differs
-from what it was, if either record is within the report's areas and species.
+from what it was, if either record is within the report's areas and species. Each page of them also has
+`revised`, which names the species in its count whose template now differs from the one that it used.
 
 **A report's count can take up to 60,000,000 bytes as JSON.** A larger one gets 413 `report_too_large`,
 and nothing is saved. 500,000 of the longest labels take 34 MB, so it also takes thousands of species
@@ -185,8 +186,9 @@ report isn't of a future moment.
 
 Only tested:
 - **Looking up the past.** So it isn't proved that a restore finds the version that you named, or that a
-  report shows the fragments and templates that it counted, or the right changes. Nor are a history's
-  versions, actions, names and records, or that its last entry shows the present record.
+  report shows the fragments and templates that it counted, or the right changes and `revised`.
+  Nor are a history's versions, actions, names and records, or that its last entry shows the present
+  record.
 - **That a report saves the right count:** that of its selection and species, which a recount of its
   fragments with its templates would give.
 - That a valid request is accepted, and which error a refused one gets.

@@ -643,7 +643,7 @@ test "README.md's count stays checkable, whatever happens after it's published" 
 
     listed = ann.get("/digs/pit/reports")
     expect column(listed, "name") == ["season-1"] and listed.int_at("items.0.animals") == 3
-    expect ann.get("{season}/changes").body == `{"items":[],"next":null}`
+    expect ann.get("{season}/changes").body == `{"items":[],"next":null,"revised":[]}`
 
     // A correction and a removal lower the count, but not the report's.
     right = boss.put("{finds}/HC-2", correction("C7", 135, hc_2.replace("left", "right")))

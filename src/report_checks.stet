@@ -75,14 +75,18 @@ fn label_after(state: State, dig: Str, label: Str) -> Text? {
 data Listed is Json { species: List<ListedSpecies> }
 data ListedSpecies { species: Text }
 
+fn counted_species(state: State, dig: Str, name: Str) -> Set<Text> {
+  listed = reports.count_of(state, dig, name).decode<Listed>() catch _ {
+    panic("a count lists its species")
+  }
+
+  Set.of(listed.species.map(it => it.species))
+}
+
 fn show_template(_: Volunteer, request: Request, dig: Name, name: Name, species: Name) -> Template {
   database.read(request, state => {
     report = reports.find(state, dig, name)
-    listed = reports.count_of(state, dig, name).decode<Listed>() catch _ {
-      panic("a count lists its species")
-    }
-
-    if not listed.species.any(it => it.species == species) {
+    if not counted_species(state, dig, name).has(species) {
       fail error.not_found("the report didn't count that species")
     }
 
@@ -93,24 +97,31 @@ fn show_template(_: Volunteer, request: Request, dig: Name, name: Name, species:
 data Difference { label: Text, then: FragmentView?, now: FragmentView? }
 Difference is Json { writes_null = true }
 
-fn list_changes(
-  _: Volunteer,
-  request: Request,
-  dig: Name,
-  name: Name,
-  wanted: Wanted,
-) -> Page<Difference> {
+// `revised` has the species in the count whose templates differ from the ones that it used.
+data Changes { items: List<Difference>, next: Text?, revised: List<Text> }
+Changes is Json { writes_null = true }
+
+fn list_changes(_: Volunteer, request: Request, dig: Name, name: Name, wanted: Wanted) -> Changes {
   database.read(request, state => {
     report = reports.find(state, dig, name)
     rows = state.history.all().under(dig)
-    paging.reply(rows.page(wanted.from, wanted.limit, ((_, label, revision), change) => {
+    page = rows.page(wanted.from, wanted.limit, ((_, label, revision), change) => {
       // A label is listed at its first change since the report, which replaced its record then.
       if revision <= report.revision { return none }
       since = state.history.all().after((dig, label, report.revision))
       if since.before((dig, label, revision)).count() > 0 { return none }
 
       difference(report, label, change.replaced, state.fragments.get((dig, label)))
-    }))
+    })
+
+    // A count may take 60 MB, so it's only read if some template differs.
+    var revised = state.revised_since(report.revision)
+    if not revised.is_empty() {
+      counted = counted_species(state, dig, name)
+      revised.retain(species => counted.has(species))
+    }
+
+    Changes { items: page.items, next: page.next, revised }
   })
 }
 

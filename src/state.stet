@@ -143,6 +143,15 @@ pub fn State.template_at(self, species: Str, revision: Int) -> Template {
   @templates.get(species) else panic("a template is never removed")
 }
 
+// Returns the species whose templates now differ from those just after that revision, in order. For
+// one that had no template then, it compares the first.
+pub fn State.revised_since(self, revision: Int) -> List<Text> {
+  @templates.all().keys().filter(species => {
+    @past_templates.all().under(species).after((species, revision)).count() > 0
+      and @templates.get(species) != @template_at(species, revision)
+  })
+}
+
 // Adds or replaces the fragment that has this dig and label, or removes it if `fragment` is none,
 // and adds that to the label's history.
 pub fn State.set_fragment(

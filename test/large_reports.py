@@ -80,6 +80,10 @@ def main():
         assert timed(token, 200, "GET", f"{path}/most") == report
         timed(token, 200, "GET", f"{path}/most/templates/{longest('kind', 0)}")
         assert timed(token, 200, "GET", f"{path}/most/changes")["items"] == []
+        client, kinds = Client(token), [longest("kind", species) for species in range(SPECIES)]
+        for kind in kinds:
+            client.call(200, "PUT", f"/templates/{kind}", {**TEMPLATE, "bones": [{**TEMPLATE["bones"][0], "left": 2}]})
+        assert timed(token, 200, "GET", f"{path}/most/changes")["revised"] == kinds[:IN_FIRST_SQUARE]
         assert count_items(Client(token), f"{path}/most/fragments") == IN_FIRST_SQUARE * 80
     finally:
         server.kill()
