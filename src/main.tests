@@ -24,9 +24,9 @@ fn log_in(name: Str) -> TestClient {
     .with_login(anonymous().post("/login", "name={name}&password={name}+password", :form))
 }
 
-// Tries to give a role to the member who has this name.
-fn set_role(by: TestClient, name: Str, role: Role) -> Reply {
-  listed = log_in("boss").get("/members")
+// Tries to give a role to the member who has this name. `found_by` looks up their id.
+fn set_role(by: TestClient, name: Str, role: Role, found_by: Str = "boss") -> Reply {
+  listed = log_in(found_by).get("/members")
   for at in 0..listed.int_at("items.size") {
     if listed.text_at("items.{at}.name") == name {
       return by.put(
@@ -79,6 +79,31 @@ test "an admin can make another admin, and then neither can demote the other" wi
     al = member("al", :admin)
     expect set_role(log_in("boss"), "al", :pending).status() == 403
     expect set_role(al, "boss", :pending).status() == 403
+  })
+}
+
+fn restart_naming(admin: Str) {
+  start(["ADMIN_NAME={admin}", "ADMIN_PASSWORD={admin} password"])
+}
+
+test "the admin who is named at this start can shut out another" with scenarios {
+  with_pit(ann => {
+    (boss, cy) = (log_in("boss"), member("cy", :admin))
+    expect record(boss, find_json("HC-1")).status() == 201
+    for by in [cy, boss] { expect set_role(by, "boss", :pending).status() == 403 }
+    expect set_role(boss, "cy", :curator).status() == 200
+
+    restart_naming("rescue")
+    expect set_role(boss, "rescue", :pending).status() == 403
+    expect set_role(log_in("rescue"), "boss", :pending).status() == 200
+    expect boss.get("/digs").status() == 403
+    expect ann.get("/digs/pit/fragments/HC-1").status() == 200
+
+    // Naming an account doesn't make it an admin, or reset its password.
+    start(["ADMIN_NAME=boss", "ADMIN_PASSWORD=another password"])
+    expect anonymous().post("/login", "name=boss&password=another+password", :form).status() == 401
+    expect log_in("boss").get("/digs").status() == 403
+    expect set_role(log_in("boss"), "rescue", :pending, found_by: "rescue").status() == 403
   })
 }
 
