@@ -107,6 +107,45 @@ test "the admin who is named at this start can shut out another" with scenarios 
   })
 }
 
+test "roles are given as in a notebook, whomever each start names" (seed: u64) with scenarios {
+  set_time_limit(5m)
+  with_server(() => {
+    var rng = random.new(seed), named = "boss", roles = Map<Text, Role>()
+    var clients = Map<Text, TestClient>(), ids = Map<Text, Text>()
+    roles["boss"] = :admin
+    clients["boss"] = log_in("boss")
+    for (name, role) in [("al", Role.admin), ("bea", Role.admin), ("cy", Role.curator)] {
+      roles[name] = role
+      clients[name] = member(name, role)
+    }
+
+    listed = clients["boss"].get("/members")
+    for at, name in column(listed, "name") { ids[name] = listed.text_at("items.{at}.id") }
+
+    names = roles.keys()
+    for _ in 0..40 {
+      if rng.below(8) == 0 {
+        // It may name nobody, and an account's name is the same in either case.
+        named = names.get(rng.below(names.size + 1)) else ""
+        restart_naming(if rng.below(2) == 0 { named.upper_ascii() } else { named })
+      }
+
+      (by, to) = (names[rng.below(names.size)], names[rng.below(names.size)])
+      role = if rng.below(2) == 0 { Role.admin } else { Role.all[rng.below(Role.all.size)] }
+      reply = clients[by].put("/members/{ids[to]}/role", "\{\"role\":\"{role.name}\"}")
+      is_allowed = notebook.may_give(roles, named, by, to, role)
+      expect reply.status() == if is_allowed { 200 } else { 403 }
+      if is_allowed { roles[to] = role }
+
+      // There's always an admin, since only another one can demote them.
+      admin = names.first_where(name => roles[name] == :admin) else panic("no admin is left")
+      members_now = clients[admin].get("/members")
+      expect column(members_now, "role")
+        == column(members_now, "name").map(it => copy roles[it].name)
+    }
+  })
+}
+
 test "a new password replaces the old one" with scenarios {
   with_server(() => {
     ann = sign_up("ann")

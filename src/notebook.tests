@@ -1,6 +1,7 @@
 // A plain model of what the server keeps, from the words of README.md and NOTES.md. It uses the
 // real code's records, but none of its functions, and has no tally.
 import random { Rng }
+import ./access { Role }
 import ./grid { Area, Depth, Square }
 import ./names { Name }
 import ./pieces { Description }
@@ -213,6 +214,20 @@ pub fn Published.revised_species(self, later: Notebook) -> List<Text> {
     @book.entries.any(entry => @has(entry) and entry.species == species)
       and @book.templates[species] != later.templates[species]
   })
+}
+
+// ## Roles
+
+// Returns whether `by` may give `to` this role, on a server whose ADMIN_NAME is `named`.
+pub fn may_give(roles: Map<Text, Role>, named: Str, by: Str, to: Str, role: Role) -> Bool {
+  if by == to { return false }
+
+  match (roles[by], roles[to]) {
+    (:admin, :admin) => by == named
+    (:admin, _) => true
+    (:curator, :pending | :volunteer) => role != :admin
+    else => false
+  }
 }
 
 // ## Drawing requests
