@@ -35,6 +35,7 @@
     other label.
 12. A refused restore changes nothing, and adds nothing to the history.
 13. A find stays a present record, with its author and first time, until someone removes it.
+14. Only the admin named at this start can change another admin's role, and nobody changes their own.
 
 ## Other rules
 - A name has 1 to 64 lower-case letters, digits and hyphens. A path with any other name gets 404.
@@ -84,7 +85,9 @@
   `already_done` if that was over 1 MiB.
 - Every template that's replaced is kept, but can only be read through a report that used it.
 - An account can't be deleted. Making it `pending` takes away its access, and its records stay.
-  Nobody can do that to an admin, not even another one.
+- The named admin is the account that had the name in `ADMIN_NAME`, in either case, when the server
+  started, for as long as it's an admin. It needn't have been made by that setting, and may become an
+  admin after the start. If no account had the name, nobody can change an admin's role until a restart.
 - There are no password resets. Whoever forgets theirs needs a new account, and a curator to correct
   their old records.
 - There are no invitations. A curator knows a newcomer only by their name, which can imitate another

@@ -99,6 +99,27 @@ their own. NOTES.md lists every refusal.
 Data from earlier builds opens as it is. Once this build has changed a fragment or a template, or kept a
 report, an earlier build may not open the data, so back it up first if you may go back.
 
+## If an admin's account is stolen
+
+Only the admin whom `ADMIN_NAME` names at this start can change another admin's role, and nobody can
+change their own. **Naming an existing account doesn't make it an admin, or reset its password.** So if
+the named admin's account is the stolen one, or you can't log in to it:
+
+1. Restart with a new `ADMIN_PASSWORD`, and an `ADMIN_NAME` that no account has. Choose one that the
+   thief can't have guessed, since they may have made admins of their own.
+2. Log in with those, and check that `role` is 3. If you can't, the name was taken or the password was
+   refused, so restart at once with others.
+3. Find the stolen account's `id` with `api /members`, and shut it out. Its records stay.
+
+       api /members/ID/role -X PUT --json '{"role": "pending"}'
+
+4. Do the same for any account that the thief gave a role to. They can go on doing that until the last
+   of theirs is `pending`, so read every page of `/members` again until all of it is right.
+5. Keep the new `ADMIN_NAME` for later starts. Never give the stolen account a role again, since the thief
+   still has its password.
+
+For any other admin, the named one only needs steps 3 and 4.
+
 ## Routes
 
 Each role may do all that those above it may. A new account is `pending` until it's given a role.
@@ -124,7 +145,7 @@ Each role may do all that those above it may. A new account is `pending` until i
 | `curator` | `PUT /templates/:species`, `POST /digs` | They may also change anyone's fragment, or remove any selection |
 | | `POST /digs/:dig/reports` | `{name, selection}`, and `species` to count just one |
 | | `GET /members`, `PUT /members/:id/role` | `{role}`, up to their own, for someone whom they outrank |
-| `admin` | | Outranks curators |
+| `admin` | | Outranks curators. The one named by `ADMIN_NAME` may also give any other admin any role |
 
 A list is `{items, next}`, and takes `?limit=` and `?from=NEXT`. It goes on until `next` is null, even
 after a short page. A count takes only `?species=`, and keeping a report takes no query. Any other name

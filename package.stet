@@ -8,3 +8,5 @@ limits src/main.stet
   may edit ($DATA or data) including $MORE_DATA
   // No route is let off the proofs in `State.rules`.
   nobody may use saved_state.Tx.skip_proof
+  // Roles are given in one place, which decides who may change an admin's.
+  only src/accounts may use members.set_role, members.allowed_by_app

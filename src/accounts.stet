@@ -1,6 +1,7 @@
 // Signing up, logging in, and giving people their roles.
 import error
 import json { Json }
+import settings
 import server/account
 import server/http { Anyone, NoLimit, Request, Response, SignedIn }
 import server/members
@@ -56,10 +57,30 @@ fn list(_: Curator, wanted: Wanted) -> Page<MemberView> {
 
 data NewRole is Json { role: Role }
 
-// The library lets a caller give any role up to their own, to someone whom they outrank.
+// The account that ADMIN_NAME named as the server started, if any. It needn't be an admin's.
+pub type Named { id: Text? }
+
+// Adds the admin from ADMIN_NAME and ADMIN_PASSWORD, unless that name has been used. The result has
+// an id, so that someone who takes the name later gains nothing by it.
+pub fn set_up_admin() -> Named {
+  members.add_admin_from_env("ADMIN_NAME", "ADMIN_PASSWORD", database, role: Role.admin.rank)
+  name = settings.text("ADMIN_NAME") else return Named { id: none }
+  Named { id: database.members().by_name(name)?.id }
+}
+
+// The library lets a caller give any role up to their own, to someone whom they outrank. The named
+// admin may also give any role to another admin.
 fn set_role(caller: Curator, request: Request, id: Str, new: NewRole) -> Response {
+  named = settings.Given<Named>.get()
   database.write(request, caller, (_, tx) => {
-    members.set_role(edit tx, id, new.role.rank, members.as_staff(caller), database)
+    is_named_admin = named.id == tx.user_id and tx.role == Role.admin.rank
+    permission = if is_named_admin and id != tx.user_id {
+      members.allowed_by_app()
+    } else {
+      members.as_staff(caller)
+    }
+
+    members.set_role(edit tx, id, new.role.rank, permission, database)
     http.json_of(200, view(error.found(tx.members.get(id))))
   })
 }

@@ -74,11 +74,11 @@ test "only an admin demotes a curator or makes an admin" with scenarios {
   })
 }
 
-test "an admin can make another admin, and then neither can demote the other" with scenarios {
+test "an admin can make another admin, who can demote no admin" with scenarios {
   with_server(() => {
-    al = member("al", :admin)
-    expect set_role(log_in("boss"), "al", :pending).status() == 403
-    expect set_role(al, "boss", :pending).status() == 403
+    (al, _) = (member("al", :admin), member("bea", :admin))
+    for name in ["boss", "bea", "al"] { expect set_role(al, name, :pending).status() == 403 }
+    expect log_in("boss").put("/members/nobody/role", `{"role":"volunteer"}`).status() == 404
   })
 }
 
@@ -104,6 +104,27 @@ test "the admin who is named at this start can shut out another" with scenarios 
     expect anonymous().post("/login", "name=boss&password=another+password", :form).status() == 401
     expect log_in("boss").get("/digs").status() == 403
     expect set_role(log_in("boss"), "rescue", :pending, found_by: "rescue").status() == 403
+  })
+}
+
+test "someone who takes the name in ADMIN_NAME after the start isn't the named admin"
+    with scenarios {
+  with_server(() => {
+    // The password is too short, so no account is made.
+    start(["ADMIN_NAME=rescue", "ADMIN_PASSWORD=short"])
+    expect set_role(member("rescue", :admin), "boss", :pending).status() == 403
+  })
+}
+
+test "when admins demote each other at once, only the named one succeeds" with scenarios {
+  with_server(() => {
+    (admins, names) = ([log_in("boss"), member("al", :admin)], ["boss", "al"])
+    statuses = simulate(only: [], () => {
+      tasks.map_index(2, i => set_role(admins[i], names[1 - i], :pending).status())
+    })
+
+    expect statuses == [200, 403]
+    expect column(admins[0].get("/members"), "role").sorted() == ["admin", "pending"]
   })
 }
 
