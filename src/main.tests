@@ -837,6 +837,40 @@ test "a report's changes name the species whose template is no longer the one th
   })
 }
 
+fn save_if(by: TestClient, species: Str, tag: Str, template: Str) -> Reply {
+  by.with_header("if-match", tag).put("/templates/{species}", template)
+}
+
+fn with_bone(template: Str, name: Str) -> Text {
+  template.trim_suffix("]}") + ",\{\"name\":\"{name}\"," + `"left":1,"zones":["shaft"]}]}`
+}
+
+test "a template isn't saved over one that its curator hasn't read" with scenarios {
+  with_server(() => {
+    (boss, cy, path) = (log_in("boss"), member("cy", :curator), "/templates/dire-wolf")
+    (tibia, ulna) = (with_bone(dire_wolf, "tibia"), with_bone(dire_wolf, "ulna"))
+    expect boss.put(path, dire_wolf).status() == 201
+    expect save_if(cy, "dire-wolf", `"made-up"`, ulna).status() == 412
+
+    first = boss.get(path).header("etag")
+    expect cy.get(path).header("etag") == first
+    saved = save_if(boss, "dire-wolf", first, tibia)
+    second = saved.header("etag")
+    expect saved.status() == 200 and second != first
+    expect save_if(cy, "dire-wolf", first, ulna).status() == 412
+    expect cy.get(path).body == saved.body
+      and saved.contains("tibia")
+      and not saved.contains("ulna")
+
+    kill()
+    start([])
+    expect save_if(cy, "dire-wolf", second, with_bone(tibia, "ulna")).status() == 200
+    expect save_if(cy, "fox", second, dire_wolf).status() == 412
+    expect cy.get("/templates/fox").status() == 404
+    expect cy.put("/templates/fox", dire_wolf).status() == 201
+  })
+}
+
 // Returns whether the reply is a 400 whose message begins by naming this part of the query.
 fn refuses_name(reply: Reply, name: Str) -> Bool {
   reply.status() == 400 and reply.text_at("message").starts_with("{name}: ")
