@@ -871,6 +871,70 @@ test "a template isn't saved over one that its curator hasn't read" with scenari
   })
 }
 
+// There are so few templates that one is often saved unchanged, or put back as it was.
+test "a tag is good until its template changes, and never again" (seed: u64) with scenarios {
+  set_time_limit(5m)
+  with_server(() => {
+    boss = log_in("boss")
+    var rng = random.new(seed), seen: List<Text> = [], present = Map<Text, (Text, Text)>()
+    for _ in 0..40 {
+      if rng.below(15) == 0 {
+        kill()
+        start([])
+      }
+
+      species = species_names[rng.below(2)]
+      (path, earlier) = ("/templates/{species}", present.get(species))
+      template = with_bone(wolf_json, "bone-{rng.below(3)}")
+      sent: Text? = match rng.below(3) {
+        0 => none
+        1 => earlier?.0
+        else => seen.get(rng.below(seen.size + 1))
+      }
+
+      reply = if sent is some(tag) {
+        save_if(boss, species, tag, template)
+      } else {
+        boss.put(path, template)
+      }
+
+      if sent is not none and sent != earlier?.0 {
+        expect reply.status() == 412
+      } else {
+        expect reply.status() == if earlier is none { 201 } else { 200 }
+        given = reply.header("etag")
+        expect if reply.body == earlier?.1 { given == earlier?.0 } else { not seen.has(given) }
+        seen.push(given)
+        present[species] = (given, reply.body)
+      }
+
+      read = boss.get(path)
+      if present.get(species) is some(expected) {
+        expect (read.header("etag"), read.body) == expected
+      } else {
+        expect read.status() == 404
+      }
+    }
+  })
+}
+
+test "whatever fails, at most one of the revisions sent with one tag is saved" with scenarios {
+  with_pit(_ => {
+    curators = [log_in("boss"), member("cy", :curator), member("di", :curator)]
+    tag = curators[0].get("/templates/wolf").header("etag")
+    replies = simulate(() => tasks.map_index(3, i => {
+      save_if(curators[i], "wolf", tag, with_bone(wolf_json, "bone-{i}"))
+    }))
+
+    read = curators[0].get("/templates/wolf")
+    expect (read.header("etag") != tag) == read.contains("bone-")
+    for i, reply in replies {
+      if reply.end is :status(200) { expect read.contains("bone-{i}") }
+      if reply.end is :status(412) { expect read.header("etag") != tag }
+    }
+  })
+}
+
 // Returns whether the reply is a 400 whose message begins by naming this part of the query.
 fn refuses_name(reply: Reply, name: Str) -> Bool {
   reply.status() == 400 and reply.text_at("message").starts_with("{name}: ")
