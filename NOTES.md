@@ -14,6 +14,9 @@
   it at once can time out (README.md has the times), and each species has to be counted separately.
 - **Should every route refuse a query that it doesn't take?** Only counts, lists and keeping a report
   do. The rest ignore one, so reading a kept report with `?species=cat` gives the whole report.
+- **Should a save be able to say that its species is new?** It can't, since a save without `If-Match`
+  always goes ahead. So of two curators who define one species at once, the later wins, and can tell only
+  by getting 200 in place of 201.
 
 ## Rules that must always hold
 1. The count is never more than the animals that could have left the fragments. So fragments that
@@ -36,6 +39,8 @@
 12. A refused restore changes nothing, and adds nothing to the history.
 13. A find stays a present record, with its author and first time, until someone removes it.
 14. Only the admin named at this start can change another admin's role, and nobody changes their own.
+15. Of several different revisions of a template sent with the same `ETag`, at most one changes it, and
+    a refused request changes nothing.
 
 ## Other rules
 - A name has 1 to 64 lower-case letters, digits and hyphens. A path with any other name gets 404.
@@ -50,8 +55,14 @@
 - Where different evidence gives the same count, the reply shows one, and a later find may change which.
 - The bound stays as it is, though it can miss animals. Take three pieces of left femur: a pup's head,
   an adult's shaft, and one with both zones and no stage. They need three animals, and count as two.
-- A template is replaced whole, and the last one sent wins. It gets 409 if it lacks something that a
-  fragment names. Templates are shared by all digs, and neither a template nor a dig can be removed.
+- A template is replaced whole, and without `If-Match` the last one sent wins. It gets 409 if it lacks
+  something that a fragment names. Templates are shared by all digs, and neither a template nor a dig can
+  be removed.
+- A template's `ETag` stays the same if it's saved unchanged, and is a new one if it's put back as it
+  once was. A report's copy of a template has none.
+- `If-Match` may list several tags, or be `*` for any template. An empty, weak or unquoted one matches
+  nothing. The 412 is `precondition_failed`, and comes after a 400 for the body. Without `If-Match`, no
+  other `If-` header has any effect.
 - A corrected fragment keeps its label, its author and the time that it was first recorded.
 - Of two people who correct one fragment at once, the later wins with no warning. Both are in its history.
 - A correction that changes nothing is still an entry in the history. A refused change isn't, and nor

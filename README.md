@@ -62,6 +62,20 @@ up. That's done for each side, and for all sides together. Spans that don't over
 animals, so they're added, and the count is the largest such sum. It's a lower bound, and isn't always
 the tightest: three pieces that overlap in pairs, with no zone in all three, count as two.
 
+## Revising a template
+
+A save replaces the whole template. So that it can't wipe out another curator's work, send the `ETag` that
+you read, with its quotes, as `If-Match`:
+
+```sh
+TAG=$(api /templates/dire-wolf -o dire-wolf.json -w '%header{etag}')
+# Edit dire-wolf.json, and then:
+api /templates/dire-wolf -X PUT -H "If-Match: ${TAG:?}" --json @dire-wolf.json
+```
+
+If the template has changed since, that gets 412 and saves nothing. Read it again, and make your edit to
+what's there now. A save's reply has the new `ETag`. **Without `If-Match`, the last save wins.**
+
 ## History and reports
 
 Each accepted change adds `{version, action, by, by_name, at, fragment}` to its label's history. The
@@ -217,7 +231,8 @@ Only tested:
   the dig, label or selection that it names.
 - Reading requests and writing replies. That includes reading a square such as "B7", treating a label
   the same in upper and lower case, the names in a query, and the pages of a list.
-- Signing in, giving roles, and who may read.
+- Signing in, giving roles, and who may read. That includes who may change an admin's role.
+- A template's `ETag`, and that at most one revision sent with it is saved.
 - Simultaneous requests, and that an acknowledged find, correction, restore or report survives crashes
   and disk faults.
 - Opening an earlier build's data, as test/upgrade.py does.

@@ -871,6 +871,36 @@ test "a template isn't saved over one that its curator hasn't read" with scenari
   })
 }
 
+test "If-Match is checked before what a template lacks, and is the only condition" with scenarios {
+  with_pit(ann => {
+    (boss, path) = (log_in("boss"), "/templates/wolf")
+    (tag, lacking) = (ann.get(path).header("etag"), wolf_json.replace("femur", "thigh"))
+    expect record(ann, find_json("1")).status() == 201
+
+    // The space arrives as an empty header, which the test's client can't otherwise send.
+    for stale in [`"stale"`, " ", "W/{tag}", tag.replace(`"`, "")] {
+      expect refusal(save_if(boss, "wolf", stale, lacking)) == (412, "precondition_failed")
+    }
+
+    for good in [tag, "*", `"stale", ` + tag] {
+      expect save_if(boss, "wolf", good, lacking).status() == 409
+      expect save_if(boss, "wolf", good, wolf_json).header("etag") == tag
+      expect save_if(boss, "fox", good, wolf_json).status() == 412
+    }
+
+    expect save_if(ann, "wolf", `"stale"`, wolf_json).status() == 403
+    expect boss.with_header("if-none-match", "*").put(path, wolf_json).status() == 200
+    expect ann.with_header("if-none-match", tag).get(path).status() == 200
+
+    // A retry gets the first reply, though that made its tag stale.
+    (keyed, tibia) = (boss.with_header("idempotency-key", "key-1"), with_bone(wolf_json, "tibia"))
+    for _ in 0..2 {
+      saved = save_if(keyed, "wolf", tag, tibia)
+      expect saved.status() == 200 and saved.header("etag") == ann.get(path).header("etag")
+    }
+  })
+}
+
 // There are so few templates that one is often saved unchanged, or put back as it was.
 test "a tag is good until its template changes, and never again" (seed: u64) with scenarios {
   set_time_limit(5m)

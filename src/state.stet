@@ -143,11 +143,18 @@ pub fn State.template_at(self, species: Str, revision: Int) -> Template {
   @templates.get(species) else panic("a template is never removed")
 }
 
+// Returns the revision that last replaced a species' template, or 0 if none has.
+pub fn State.template_revision(self, species: Str) -> Int {
+  for last in @past_templates.all().under(species).reversed().limit(1) { return last.key().1 }
+
+  0
+}
+
 // Returns the species whose templates now differ from those just after that revision, in order. For
 // one that had no template then, it compares the first.
 pub fn State.revised_since(self, revision: Int) -> List<Text> {
   @templates.all().keys().filter(species => {
-    @past_templates.all().under(species).after((species, revision)).count() > 0
+    @template_revision(species) > revision
       and @templates.get(species) != @template_at(species, revision)
   })
 }

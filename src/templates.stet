@@ -1,12 +1,12 @@
 // The routes for skeleton templates.
 import error
-import server/http { Request, Response }
+import server/http { Request, Response, Version }
 import server/verbs { Verbs }
 import ./access { Curator, Volunteer }
 import ./names { Name }
 import ./paging { Page, Wanted }
 import ./skeleton { Template }
-import ./state { database }
+import ./state { database, State }
 
 pub fn add_routes(edit router: http.Router<Text>) {
   router.read("GET /templates", list)
@@ -27,19 +27,42 @@ fn list(_: Volunteer, request: Request, wanted: Wanted) -> Page<Text> {
   })
 }
 
-fn show(_: Volunteer, species: Name) -> Template {
-  error.found(database.state().templates.get(species))
+// The tag names a revision and not the contents, so it's stale even if the template is put back as
+// it was. It names the species too, since every first template is of revision 0.
+fn version_of(state: State, species: Str) -> Version {
+  Version { tag: "{species}.{state.template_revision(species)}" }
+}
+
+fn show(_: Volunteer, species: Name) -> Response {
+  state = database.state()
+  template = error.found(state.templates.get(species))
+  http.json_of(200, template).header("etag", version_of(state, species).etag())
+}
+
+// Fails with 412 if the request has an If-Match that the species' template doesn't meet.
+fn check_if_match(request: Request, state: State, species: Str) {
+  if request.header_bytes("if-match") is none { return }
+
+  present: Version? = if state.templates.has(species) { version_of(state, species) } else { none }
+  if request.check_preconditions(present) is not :full {
+    fail error.new(
+      412,
+      "If-Match doesn't match the template, so read it again",
+      code: "precondition_failed",
+    )
+  }
 }
 
 fn define(caller: Curator, request: Request, species: Name, template: Template) -> Response {
   database.write(request, caller, (state, tx) => {
     access.check_role(tx, :curator)
+    check_if_match(request, state, species)
     if not state.all_fit(species, template) {
       fail error.conflict("A fragment has a bone, side, zone or stage that this template lacks.")
     }
 
     status: u16 = if state.templates.has(species) { 200 } else { 201 }
     state.set_template(species, template)
-    http.json_of(status, template)
+    http.json_of(status, template).header("etag", version_of(state, species).etag())
   })
 }

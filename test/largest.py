@@ -43,15 +43,18 @@ def find(i):
 
 
 class Client:
-    def __init__(self, token=""):
+    def __init__(self, token="", if_match=""):
         self.connection = http.client.HTTPConnection("127.0.0.1", PORT, timeout=120)
         self.headers = {"Content-Type": "application/json"}
         if token:
             self.headers["Authorization"] = f"Bearer {token}"
+        if if_match:
+            self.headers["If-Match"] = if_match
 
     def send(self, method, path, body=None):
         self.connection.request(method, path, body and json.dumps(body).encode(), self.headers)
         response = self.connection.getresponse()
+        self.etag = response.getheader("ETag")
         return response.status, response.read()
 
     def call(self, expected, method, path, body=None):
@@ -60,9 +63,9 @@ class Client:
         return json.loads(text) if text else None
 
 
-def timed(token, status, method, path, body=None):
+def timed(token, status, method, path, body=None, if_match=""):
     began = time.monotonic()
-    reply = Client(token).call(status, method, path, body)
+    reply = Client(token, if_match).call(status, method, path, body)
     print(f"{time.monotonic() - began:6.2f} s  {method} {path}", flush=True)
     return reply
 
@@ -187,11 +190,14 @@ def main():
 
         # Every bone changes, and then every bone loses something.
         timed(token, 200, "PUT", "/templates/beast", template(midline=1_000))
-        timed(token, 200, "PUT", "/templates/beast", template(midline=0))
+        reader = Client(token)
+        reader.call(200, "GET", "/templates/beast")
+        timed(token, 200, "PUT", "/templates/beast", template(midline=0), if_match=reader.etag)
 
         server.kill()
         server.wait()
         server = start()
+        timed(token, 412, "PUT", "/templates/beast", template(midline=1), if_match=reader.etag)
         check_count(token)
         assert timed(token, 200, "GET", "/digs/pit/reports/all") == report
         server.terminate()

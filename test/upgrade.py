@@ -106,7 +106,8 @@ def check_restore(name, actions):
 def check_displaced_find():
     server = start_on("displaced-find.zip")
     try:
-        boss = Client(Client().call(200, "POST", "/login", LOGIN)["token"])
+        token = Client().call(200, "POST", "/login", LOGIN)["token"]
+        boss = Client(token)
         path = f"{FRAGMENTS}/HC-1"
         history = items(boss, f"{path}/history")
         assert [entry["action"] for entry in history] == ["recorded", "removed", "recorded", "restored"]
@@ -118,6 +119,11 @@ def check_displaced_find():
         assert boss.call(409, "POST", f"{path}/restore", {"version": 3})["error"] == "label_taken"
         boss.call(204, "DELETE", path)
         assert boss.call(200, "POST", f"{path}/restore", {"version": 3}) == bobs
+
+        template = boss.call(200, "GET", "/templates/wolf")
+        curator = Client(token, if_match=boss.etag)
+        for status in [200, 412]:
+            curator.call(status, "PUT", "/templates/wolf", {**template, "ages": ["grown"]})
     finally:
         server.kill()
         server.wait()
