@@ -121,8 +121,8 @@ the named admin's account is the stolen one, or you can't log in to it:
 
 1. Restart with a new `ADMIN_PASSWORD`, and an `ADMIN_NAME` that no account has. Choose one that the
    thief can't have guessed, since they may have made admins of their own.
-2. Log in with those, and check that `role` is 3. If you can't, the name was taken or the password was
-   refused, so restart at once with others.
+2. Log in with those for a new `TOKEN`, and check that the reply's `role` is 3. If you can't, the name was
+   taken or one of them was refused, so restart at once with others.
 3. Find the stolen account's `id` with `api /members`, and shut it out. Its records stay.
 
        api /members/ID/role -X PUT --json '{"role": "pending"}'
@@ -162,8 +162,8 @@ Each role may do all that those above it may. A new account is `pending` until i
 | `admin` | | Outranks curators. The one named by `ADMIN_NAME` may also give any other admin any role |
 
 A list is `{items, next}`, and takes `?limit=` and `?from=NEXT`. It goes on until `next` is null, even
-after a short page. A count takes only `?species=`, and keeping a report takes no query. Any other name
-in one of those three kinds of query gets 400, and so does an empty `species`.
+after a short page. A count takes only `?species=`, and keeping a report takes no query. A list, a count
+or a new report gets 400 for any other name in its query, and so does an empty `species`.
 
 An error is `{error, message}`. A find gets 422 if its template lacks its bone, side, zone or stage, and
 409 if its label is taken. NOTES.md has the finer rules and the limits.
@@ -195,7 +195,7 @@ Proved of the count of any selection:
 Proved for every route, and also checked on each change before it's saved:
 - Only a curator changes a template or opens a dig, and neither is ever removed.
 - Only its author or a curator changes a fragment or a selection. A fragment keeps its author and its
-  time until it's removed, so no find takes another's place.
+  time until it's removed, even through a restore.
 - A fragment is saved only if its template has its bone, side, zones and stage.
 - Each change to a fragment is saved with who made it, when, and the record that it replaced. A template
   that's replaced is kept too. None of that history is ever edited or removed.
@@ -259,7 +259,8 @@ A count gets 504 after 30 s, as most of the last kind did when six ran at once.
 Keeping a report takes about as long as its count, and has 60 s. Others go on recording while it's
 counted, and wait only while it's saved, which took 0.5 s for one near the size limit. A report takes
 memory for its count and its areas, and none for its other fragments or its templates. A page of its
-fragments that has to pass over all 500,000 took 2 to 4 s.
+fragments that has to pass over all 500,000 took 2 to 4 s. A page of its changes took 0.4 s, near the size
+limit and with every template revised.
 
 History is kept in memory. Each change adds about 200 bytes and the record or template that it replaced,
 so a removal no longer makes room in memory. At three quarters of the memory limit (`STET_MEMORY`, or
