@@ -71,7 +71,8 @@
   first time, and the record as it stood at the upgrade. A label removed before then has no history.
 - Like any write, a restore gets 401 without a sign-in, 403 from a `pending` account, and 413 for a body
   over 64 KiB. It gets 400 if the body has another field, or if `version` is missing or isn't a whole
-  number, which has to fit in 64 bits and have no point or exponent. Then, in this order, it gets:
+  number, which has to fit in 64 bits and have no point or exponent, though a final `.0` is accepted.
+  Then, in this order, it gets:
   1. 404 for an unknown dig, or a label with no history.
   2. 422 `unknown_version` for a version that the history lacks, such as 0 or -1.
   3. 422 `nothing_to_restore` for a removal.
