@@ -254,7 +254,11 @@ selection, on 4 cores:
 | 230 species, each with 200 bones of 12 zones | 3 to 6 s |
 | 417 species, each with 400 bones of 32 zones | 17 s, or under 1 s with `?species=` |
 
-A count gets 504 after 30 s, as most of the last kind did when six ran at once.
+**A single huge count can time out, even on an idle server.** A count gets 504 after 30 s. That happened to
+one count of 499,600 fragments of 1,249 species, each with 400 bones of 32 zones. It also happened to most
+counts of the table's last kind when six ran at once. In such a dig, count each species separately.
+
+**A count can get 503 when memory is nearly full,** even after a restart. Give the server more memory.
 
 Keeping a report takes about as long as its count, and has 60 s. Others go on recording while it's
 counted, and wait only while it's saved, which took 0.5 s for one near the size limit. A report takes
