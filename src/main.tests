@@ -10,39 +10,14 @@ import ./notebook {
   Entry, Notebook, Place, dig_names, draw_area, draw_entry, draw_template, species_names,
 }
 import ./samples { wolf_json }
+import ./scenes/north { dire_atlas, dire_wolf, hc_1, hc_2, north_count, set_up_north }
+import ./scenes/steps {
+  column, correction, count, everywhere, femur, find_json, history_of, keep, lists, log_in, member,
+  record, refusal, restore, select, set_role, sign_up, with_pit,
+}
 
-fn with_server(scene: fn()) {
+pub fn with_server(scene: fn()) {
   scenarios.run(main, settings: ["ADMIN_NAME=boss", "ADMIN_PASSWORD=boss password"], scene)
-}
-
-fn sign_up(name: Str) -> TestClient {
-  as_user(name).with_login(anonymous().post("/join", "name={name}&password={name}+password", :form))
-}
-
-fn log_in(name: Str) -> TestClient {
-  as_user(name)
-    .with_login(anonymous().post("/login", "name={name}&password={name}+password", :form))
-}
-
-// Tries to give a role to the member who has this name. `found_by` looks up their id.
-fn set_role(by: TestClient, name: Str, role: Role, found_by: Str = "boss") -> Reply {
-  listed = log_in(found_by).get("/members")
-  for at in 0..listed.int_at("items.size") {
-    if listed.text_at("items.{at}.name") == name {
-      return by.put(
-        "/members/{listed.text_at("items.{at}.id")}/role",
-        "\{\"role\":\"{role.name}\"}",
-      )
-    }
-  }
-
-  panic("there's no such member")
-}
-
-fn member(name: Str, role: Role) -> TestClient {
-  client = sign_up(name)
-  expect set_role(log_in("boss"), name, role).status() == 200
-  client
 }
 
 test "a newcomer sees nothing until a curator makes them a volunteer" with scenarios {
@@ -219,25 +194,6 @@ test "a curator opens a dig once" with scenarios {
   })
 }
 
-// Runs a scene on a server that has the wolf's template, the dig "pit" and the volunteer Ann.
-fn with_pit(scene: fn(TestClient)) {
-  with_server(() => {
-    boss = log_in("boss")
-    expect boss.put("/templates/wolf", wolf_json).status() == 201
-    expect boss.post("/digs", `{"name":"pit"}`).status() == 201
-    scene(member("ann", :volunteer))
-  })
-}
-
-const femur = `"species":"wolf","bone":"femur","side":"left","zones":["head"]`
-
-// Returns the body for a new fragment. `what` is its species and description.
-fn find_json(label: Str, square: Str = "A1", depth_cm: Int = 10, what: Str = femur) -> Text {
-  "\{\"label\":\"{label}\",\"square\":\"{square}\",\"depth_cm\":{depth_cm},{what}}"
-}
-
-fn record(by: TestClient, body: Str) -> Reply { by.post("/digs/pit/fragments", body) }
-
 test "a fragment is recorded by its square and depth, and listed in pages" with scenarios {
   with_pit(ann => {
     expect record(ann, find_json("hc-1", "b07", 135, femur + `,"stage":"fused"`)).status() == 201
@@ -390,20 +346,6 @@ test "a record is corrected or removed by its author or a curator" with scenario
   })
 }
 
-fn history_of(client: TestClient, label: Str) -> Reply {
-  client.get("/digs/pit/fragments/{label}/history")
-}
-
-// Returns one field of each item on a page.
-fn column(page: Reply, field: Str) -> List<Text> {
-  List.filled_by(page.int_at("items.size"), i => page.text_at("items.{i}.{field}"))
-}
-
-// Returns the body that corrects a fragment.
-fn correction(square: Str = "A1", depth_cm: Int = 10, what: Str = femur) -> Text {
-  "\{\"square\":\"{square}\",\"depth_cm\":{depth_cm},{what}}"
-}
-
 test "a label's history has each accepted change, and outlasts its removal" with scenarios {
   with_pit(ann => {
     (boss, path) = (log_in("boss"), "/digs/pit/fragments/hc-1")
@@ -453,8 +395,6 @@ test "whatever fails, a correction and its entry are saved together or not at al
     }
   })
 }
-
-fn select(by: TestClient, body: Str) -> Reply { by.post("/digs/pit/selections", body) }
 
 // Returns the labels of a selection's fragments.
 fn labels_in(client: TestClient, selection: Str) -> List<Text> {
@@ -518,12 +458,6 @@ test "a page of large selections ends early, and the next pages have the rest" w
     expect names == List.filled_by(20, i => "{10 + i}") and second.json_at("next") == "null"
   })
 }
-
-fn count(client: TestClient, selection: Str) -> Reply {
-  client.get("/digs/pit/selections/{selection}/count")
-}
-
-const everywhere = `{"name":"all","areas":[{"from":"A0","to":"ZZZ99999"}]}`
 
 test "a count lists the fragments that establish it, for each species" with scenarios {
   with_pit(ann => {
@@ -614,11 +548,6 @@ test "a count includes every find that was acknowledged before it, while others 
   })
 }
 
-// Asks for a report of the selection "all". `more` is any further fields.
-fn keep(by: TestClient, name: Str, more: Str = "") -> Reply {
-  by.post("/digs/pit/reports", "\{\"name\":\"{name}\",\"selection\":\"all\"{more}}")
-}
-
 test "a report keeps a selection's count, or that of one species" with scenarios {
   with_pit(ann => {
     boss = log_in("boss")
@@ -673,37 +602,6 @@ test "whatever fails, a report is kept whole or not at all, and a retry gets it"
     expect ann.delete("/digs/pit/selections/all").status() == 204
     expect keep(boss, "a").body == retried.body
   })
-}
-
-const dire_wolf = `{"ages":["pup","yearling","adult"],"bones":[`
-  + `{"name":"femur","left":1,"right":1,"zones":["head","shaft","knee"],"stages":[`
-  + `{"name":"unfused","youngest":"pup","oldest":"yearling"},`
-  + `{"name":"fused","youngest":"adult","oldest":"adult"}]},`
-  + `{"name":"atlas","midline":1,"zones":["dorsal-arch","left-wing","right-wing"]}]}`
-
-const dire_femur = `"species":"dire-wolf","bone":"femur",`
-const hc_1 = dire_femur + `"side":"left","zones":["head"],"stage":"fused"`
-const hc_2 = dire_femur + `"side":"left","zones":["head","shaft"],"stage":"fused"`
-const hc_3 = dire_femur + `"zones":["knee"],"stage":"unfused"`
-const dire_atlas = `"species":"dire-wolf","bone":"atlas"`
-
-const north_count = `{"animals":3,"fragment_count":3,"species":[`
-  + `{"species":"dire-wolf","animals":3,"fragment_count":3,"evidence":[`
-  + `{"animals":1,"youngest":"pup","oldest":"yearling","fragments":["HC-3"]},`
-  + `{"animals":2,"youngest":"adult","oldest":"adult",`
-  + `"repeated":{"bone":"femur","zone":"head","side":"left","per_body":1},`
-  + `"fragments":["HC-1","HC-2"]}]}]}`
-
-// Follows README.md's first example, and returns its three records.
-fn set_up_north(boss: TestClient) -> List<Text> {
-  expect boss.put("/templates/dire-wolf", dire_wolf).status() == 201
-  north = `{"name":"north","areas":[{"from":"A5","to":"D9","min_depth_cm":100,"max_depth_cm":150}]}`
-  expect select(boss, north).status() == 201
-  [
-    record(boss, find_json("HC-1", "B7", 120, hc_1)).body,
-    record(boss, find_json("HC-2", "C7", 135, hc_2)).body,
-    record(boss, find_json("HC-3", "C8", 140, hc_3)).body,
-  ]
 }
 
 test "README.md's count stays checkable, whatever happens after it's published" with scenarios {
@@ -988,23 +886,6 @@ test "a mistyped or misplaced filter is refused, and not ignored" with scenarios
   })
 }
 
-// Returns the path of every list, in a dig that has this label, this report and the selection
-// "all".
-fn lists(dig: Str, label: Str, report: Str) -> List<Text> {
-  [
-    "/members",
-    "/templates",
-    "/digs",
-    "/digs/{dig}/fragments",
-    "/digs/{dig}/fragments/{label}/history",
-    "/digs/{dig}/selections",
-    "/digs/{dig}/selections/all/fragments",
-    "/digs/{dig}/reports",
-    "/digs/{dig}/reports/{report}/fragments",
-    "/digs/{dig}/reports/{report}/changes",
-  ]
-}
-
 // Returns up to three names, each of which some route takes or nearly takes.
 fn draw_names(edit rng: Rng) -> List<Text> {
   var names = List<Text>()
@@ -1065,12 +946,6 @@ test "a count, a list or a new report accepts a query just if it takes every nam
     expect (boss.get("/digs/pit/reports/b").status() == 200) == sent.is_empty()
   })
 }
-
-fn restore(by: TestClient, label: Str, version: Int) -> Reply {
-  by.post("/digs/pit/fragments/{label}/restore", json.object().put("version", version).finish())
-}
-
-fn refusal(reply: Reply) -> (Int, Text) { (reply.status(), reply.text_at("error")) }
 
 test "a version that's put back is counted again, and leaves a report's changes" with scenarios {
   with_pit(ann => {

@@ -1,0 +1,113 @@
+// The steps that several files of scenes use. A scene is a test that runs the real server on a
+// simulated network, disk and clock.
+import json
+import server/scenarios { Reply, TestClient, anonymous, as_user }
+import ../access { Role }
+import ../main { with_server }
+import ../samples { wolf_json }
+
+// ## Setting up
+
+// Runs a scene on a server that has the wolf's template, the dig "pit" and the volunteer Ann.
+pub fn with_pit(scene: fn(TestClient)) {
+  with_server(() => {
+    boss = log_in("boss")
+    expect boss.put("/templates/wolf", wolf_json).status() == 201
+    expect boss.post("/digs", `{"name":"pit"}`).status() == 201
+    scene(member("ann", :volunteer))
+  })
+}
+
+pub fn sign_up(name: Str) -> TestClient {
+  as_user(name).with_login(anonymous().post("/join", "name={name}&password={name}+password", :form))
+}
+
+pub fn log_in(name: Str) -> TestClient {
+  as_user(name)
+    .with_login(anonymous().post("/login", "name={name}&password={name}+password", :form))
+}
+
+// Tries to give a role to the member who has this name. `found_by` looks up their id.
+pub fn set_role(by: TestClient, name: Str, role: Role, found_by: Str = "boss") -> Reply {
+  listed = log_in(found_by).get("/members")
+  for at in 0..listed.int_at("items.size") {
+    if listed.text_at("items.{at}.name") == name {
+      return by.put(
+        "/members/{listed.text_at("items.{at}.id")}/role",
+        "\{\"role\":\"{role.name}\"}",
+      )
+    }
+  }
+
+  panic("there's no such member")
+}
+
+pub fn member(name: Str, role: Role) -> TestClient {
+  client = sign_up(name)
+  expect set_role(log_in("boss"), name, role).status() == 200
+  client
+}
+
+// ## Requests
+// These are all for the dig "pit".
+
+pub const femur = `"species":"wolf","bone":"femur","side":"left","zones":["head"]`
+
+// Returns the body for a new fragment. `what` is its species and description.
+pub fn find_json(label: Str, square: Str = "A1", depth_cm: Int = 10, what: Str = femur) -> Text {
+  "\{\"label\":\"{label}\",\"square\":\"{square}\",\"depth_cm\":{depth_cm},{what}}"
+}
+
+// Returns the body that corrects a fragment.
+pub fn correction(square: Str = "A1", depth_cm: Int = 10, what: Str = femur) -> Text {
+  "\{\"square\":\"{square}\",\"depth_cm\":{depth_cm},{what}}"
+}
+
+pub fn record(by: TestClient, body: Str) -> Reply { by.post("/digs/pit/fragments", body) }
+
+pub fn history_of(client: TestClient, label: Str) -> Reply {
+  client.get("/digs/pit/fragments/{label}/history")
+}
+
+pub fn restore(by: TestClient, label: Str, version: Int) -> Reply {
+  by.post("/digs/pit/fragments/{label}/restore", json.object().put("version", version).finish())
+}
+
+pub const everywhere = `{"name":"all","areas":[{"from":"A0","to":"ZZZ99999"}]}`
+
+pub fn select(by: TestClient, body: Str) -> Reply { by.post("/digs/pit/selections", body) }
+
+pub fn count(client: TestClient, selection: Str) -> Reply {
+  client.get("/digs/pit/selections/{selection}/count")
+}
+
+// Asks for a report of the selection "all". `more` is any further fields.
+pub fn keep(by: TestClient, name: Str, more: Str = "") -> Reply {
+  by.post("/digs/pit/reports", "\{\"name\":\"{name}\",\"selection\":\"all\"{more}}")
+}
+
+// ## Lists and replies
+
+// Returns the path of every list, in a dig that has this label, this report and the selection
+// "all".
+pub fn lists(dig: Str, label: Str, report: Str) -> List<Text> {
+  [
+    "/members",
+    "/templates",
+    "/digs",
+    "/digs/{dig}/fragments",
+    "/digs/{dig}/fragments/{label}/history",
+    "/digs/{dig}/selections",
+    "/digs/{dig}/selections/all/fragments",
+    "/digs/{dig}/reports",
+    "/digs/{dig}/reports/{report}/fragments",
+    "/digs/{dig}/reports/{report}/changes",
+  ]
+}
+
+// Returns one field of each item on a page.
+pub fn column(page: Reply, field: Str) -> List<Text> {
+  List.filled_by(page.int_at("items.size"), i => page.text_at("items.{i}.{field}"))
+}
+
+pub fn refusal(reply: Reply) -> (Int, Text) { (reply.status(), reply.text_at("error")) }
