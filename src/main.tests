@@ -4,17 +4,20 @@ import random { Rng }
 import tasks
 import server/access_test { Customer }
 import server/request_search
-import server/scenarios { Reply, TestClient, anonymous, as_user, kill, start }
+import server/scenarios { Reply, TestClient, anonymous, start }
 import ./grid { Area }
 import ./notebook {
   Entry, Notebook, Place, dig_names, draw_area, draw_entry, draw_template, species_names,
 }
+import ./pieces
 import ./samples { wolf_json }
 import ./scenes/north { dire_atlas, dire_wolf, hc_1, hc_2, north_count, set_up_north }
 import ./scenes/steps {
   column, correction, count, everywhere, femur, find_json, history_of, keep, lists, log_in, member,
-  record, refusal, restore, select, set_role, sign_up, with_pit,
+  record, refusal, restore, select, set_role, sign_up, fused_femur, rib, Specimen, kill_and_restart,
+  member_ids, set_role_by_id, with_pit,
 }
+import ./skeleton { Side }
 
 pub fn with_server(scene: fn()) {
   scenarios.run(main, settings: ["ADMIN_NAME=boss", "ADMIN_PASSWORD=boss password"], scene)
@@ -107,7 +110,7 @@ test "roles are given as in a notebook, whomever each start names" (seed: u64) w
   set_time_limit(5m)
   with_server(() => {
     var rng = random.new(seed), named = "boss", roles = Map<Text, Role>()
-    var clients = Map<Text, TestClient>(), ids = Map<Text, Text>()
+    var clients = Map<Text, TestClient>()
     roles["boss"] = :admin
     clients["boss"] = log_in("boss")
     for (name, role) in [("al", Role.admin), ("bea", Role.admin), ("cy", Role.curator)] {
@@ -115,10 +118,7 @@ test "roles are given as in a notebook, whomever each start names" (seed: u64) w
       clients[name] = member(name, role)
     }
 
-    listed = clients["boss"].get("/members")
-    for at, name in column(listed, "name") { ids[name] = listed.text_at("items.{at}.id") }
-
-    names = roles.keys()
+    (names, ids) = (roles.keys(), member_ids(clients["boss"]))
     for _ in 0..40 {
       if rng.below(8) == 0 {
         // It may name nobody, and an account's name is the same in either case.
@@ -128,7 +128,7 @@ test "roles are given as in a notebook, whomever each start names" (seed: u64) w
 
       (by, to) = (names[rng.below(names.size)], names[rng.below(names.size)])
       role = if rng.below(2) == 0 { Role.admin } else { Role.all[rng.below(Role.all.size)] }
-      reply = clients[by].put("/members/{ids[to]}/role", "\{\"role\":\"{role.name}\"}")
+      reply = set_role_by_id(clients[by], ids[to], role)
       is_allowed = notebook.may_give(roles, named, by, to, role)
       expect reply.status() == if is_allowed { 200 } else { 403 }
       if is_allowed { roles[to] = role }
@@ -196,8 +196,8 @@ test "a curator opens a dig once" with scenarios {
 
 test "a fragment is recorded by its square and depth, and listed in pages" with scenarios {
   with_pit(ann => {
-    expect record(ann, find_json("hc-1", "b07", 135, femur + `,"stage":"fused"`)).status() == 201
-    expect record(ann, find_json("HC-2", what: `"species":"wolf","bone":"rib"`)).status() == 201
+    expect record(ann, find_json("hc-1", "b07", 135, fused_femur)).status() == 201
+    expect record(ann, find_json("HC-2", what: rib)).status() == 201
 
     shown = ann.get("/digs/pit/fragments/Hc-1")
     expect shown.text_at("label") == "HC-1" and shown.text_at("square") == "B7"
@@ -215,11 +215,11 @@ test "a fragment is recorded by its square and depth, and listed in pages" with 
 test "a find is refused if the template lacks something that it names" with scenarios {
   with_pit(ann => {
     for (what, code) in [
-      (femur.replace("wolf", "fox"), "unknown_species"),
-      (femur.replace("femur", "antler"), "unknown_bone"),
-      (femur.replace("left", "midline"), "unknown_side"),
-      (femur.replace("head", "chin"), "unknown_zone"),
-      (femur + `,"stage":"milk-teeth"`, "unknown_stage"),
+      (Specimen { ..femur, species: "fox" }, "unknown_species"),
+      (Specimen { ..femur, bone: "antler" }, "unknown_bone"),
+      (Specimen { ..femur, side: :midline }, "unknown_side"),
+      (Specimen { ..femur, zones: ["chin"] }, "unknown_zone"),
+      (Specimen { ..femur, stage: "milk-teeth" }, "unknown_stage"),
     ] {
       reply = record(ann, find_json("1", what: what))
       expect reply.status() == 422 and reply.text_at("error") == code
@@ -236,9 +236,9 @@ test "a malformed find is refused" with scenarios {
       find_json(".."),
       find_json("1", square: "7B"),
       find_json("1", depth_cm: 1_000_001),
-      find_json("1", what: femur.replace(`"head"`, `"head","head"`)),
-      find_json("1", what: femur + `,"stages":["fused"]`),
-      find_json("1", what: femur + `,"recorded_by":"bo"`),
+      find_json("1", what: Specimen { ..femur, zones: ["head", "head"] }),
+      find_json("1").replace("}", `,"stages":["fused"]}`),
+      find_json("1").replace("}", `,"recorded_by":"bo"}`),
     ] {
       expect record(ann, body).status() == 400
     }
@@ -278,7 +278,7 @@ test "whatever fails, an acknowledged find is kept and a retry doesn't add anoth
 test "a template can be revised, but can't lose what a fragment names" with scenarios {
   with_pit(ann => {
     boss = log_in("boss")
-    expect record(ann, find_json("1", what: femur + `,"stage":"fused"`)).status() == 201
+    expect record(ann, find_json("1", what: fused_femur)).status() == 201
     for (text, replacement, status) in [
       (`"femur"`, `"thigh"`, 409),
       (`"femur","left":1`, `"femur","left":0`, 409),
@@ -301,14 +301,13 @@ test "a template can lose a zone once the last fragment with it is corrected or 
     for label in ["1", "2"] { expect record(ann, find_json(label)).status() == 201 }
 
     expect ann.delete("/digs/pit/fragments/1").status() == 204
-    kill()
-    start([])
+    kill_and_restart()
     refused = boss.put("/templates/wolf", headless)
     expect refused.status() == 409 and refused.text_at("error") == "conflict"
     expect refused.contains("A fragment has a bone, side, zone or stage that this template lacks.")
     expect boss.put("/templates/fox", headless).status() == 201
 
-    knee = `{"square":"A1","depth_cm":0,` + femur.replace("head", "knee") + "}"
+    knee = correction("A1", 0, Specimen { ..femur, zones: ["knee"] })
     expect ann.put("/digs/pit/fragments/2", knee).status() == 200
     expect boss.put("/templates/wolf", headless).status() == 200
     expect boss.put("/templates/wolf", wolf_json.replace("knee", "end")).status() == 409
@@ -331,7 +330,7 @@ test "a record is corrected or removed by its author or a curator" with scenario
   with_pit(ann => {
     (bo, boss, path) = (member("bo", :volunteer), log_in("boss"), "/digs/pit/fragments/hc-1")
     author = record(ann, find_json("HC-1")).text_at("recorded_by")
-    moved = `{"square":"C3","depth_cm":-5,` + femur + "}"
+    moved = correction("C3", -5)
     expect bo.put(path, moved).status() == 403 and bo.delete(path).status() == 403
     expect ann.put(path, moved.replace("femur", "antler")).status() == 422
     expect ann.get(path).text_at("square") == "A1"
@@ -353,14 +352,13 @@ test "a label's history has each accepted change, and outlasts its removal" with
     scenarios.wait(1m)
     corrected = boss.put(path, correction("B2"))
     expect ann.put(path, correction("B2")).status() == 200
-    expect ann.put(path, correction(what: femur.replace("head", "tail"))).status() == 422
+    expect ann.put(path, correction(what: Specimen { ..femur, zones: ["tail"] })).status() == 422
     expect member("bo", :volunteer).delete(path).status() == 403
     expect record(ann, find_json("HC-1")).status() == 409
     expect ann.delete(path).status() == 204 and history_of(ann, "hc-1").int_at("items.size") == 4
     again = record(boss, find_json("hc-1", "C3"))
 
-    kill()
-    start([])
+    kill_and_restart()
     page = history_of(ann, "Hc-1")
     expect page.json_at("items.0")
       == `{"version":1,"action":"recorded","by":`
@@ -398,8 +396,7 @@ test "whatever fails, a correction and its entry are saved together or not at al
 
 // Returns the labels of a selection's fragments.
 fn labels_in(client: TestClient, selection: Str) -> List<Text> {
-  page = client.get("/digs/pit/selections/{selection}/fragments")
-  List.filled_by(page.int_at("items.size"), i => page.text_at("items.{i}.label"))
+  column(client.get("/digs/pit/selections/{selection}/fragments"), "label")
 }
 
 test "a selection has the fragments in any of its areas, once each" with scenarios {
@@ -451,10 +448,7 @@ test "a page of large selections ends early, and the next pages have the rest" w
 
     first = ann.get("/digs/pit/selections")
     second = ann.get("/digs/pit/selections?from={first.text_at("next")}")
-    names = [first, second].flat_map(page => {
-      List.filled_by(page.int_at("items.size"), i => page.text_at("items.{i}.name"))
-    })
-
+    names = [first, second].flat_map(page => column(page, "name"))
     expect names == List.filled_by(20, i => "{10 + i}") and second.json_at("next") == "null"
   })
 }
@@ -466,11 +460,11 @@ test "a count lists the fragments that establish it, for each species" with scen
     expect count(ann, "all").body == `{"animals":0,"fragment_count":0,"species":[]}`
 
     for (label, what) in [
-      ("1", femur + `,"stage":"fused"`),
-      ("2", `"species":"wolf","bone":"rib"`),
-      ("3", `"species":"wolf","bone":"jaw","stage":"milk-teeth"`),
-      ("4", femur + `,"stage":"fused"`),
-      ("5", femur.replace("wolf", "coyote")),
+      ("1", fused_femur),
+      ("2", rib),
+      ("3", Specimen { species: "wolf", bone: "jaw", stage: "milk-teeth" }),
+      ("4", fused_femur),
+      ("5", Specimen { ..femur, species: "coyote" }),
     ] {
       expect record(ann, find_json(label, what: what)).status() == 201
     }
@@ -494,7 +488,8 @@ test "a count lists the fragments that establish it, for each species" with scen
 test "combined areas are recounted, and their counts aren't added" with scenarios {
   with_pit(ann => {
     expect record(ann, find_json("1", "A1")).status() == 201
-    expect record(ann, find_json("2", "B1", what: femur.replace("head", "knee"))).status() == 201
+    knee = Specimen { ..femur, zones: ["knee"] }
+    expect record(ann, find_json("2", "B1", what: knee)).status() == 201
     expect select(ann, `{"name":"a","areas":[{"from":"A1"}]}`).status() == 201
     expect select(ann, `{"name":"b","areas":[{"from":"B1"}]}`).status() == 201
     both = `{"name":"both","combines":["a","b"],"areas":[{"from":"A1","to":"B1"}]}`
@@ -505,8 +500,7 @@ test "combined areas are recounted, and their counts aren't added" with scenario
     expect record(ann, find_json("3", "B1")).status() == 201
     expect ["a", "b", "both"].map(name => count(ann, name).int_at("animals")) == [1, 1, 2]
 
-    kill()
-    start([])
+    kill_and_restart()
     expect count(ann, "both").int_at("animals") == 2
   })
 }
@@ -629,7 +623,7 @@ test "README.md's count stays checkable, whatever happens after it's published" 
     expect ann.get("{season}/changes").body == `{"items":[],"next":null,"revised":[]}`
 
     // A correction and a removal lower the count, but not the report's.
-    right = boss.put("{finds}/HC-2", correction("C7", 135, hc_2.replace("left", "right")))
+    right = boss.put("{finds}/HC-2", correction("C7", 135, Specimen { ..hc_2, side: :right }))
     expect boss.delete("{finds}/HC-3").status() == 204
       and count(ann, "north").int_at("animals") == 1
     expect ann.get(season).body == kept.body
@@ -650,7 +644,9 @@ test "README.md's count stays checkable, whatever happens after it's published" 
     expect column(removed, "by_name") == ["boss", "boss"]
       and column(removed, "version") == ["1", "2"]
     expect removed.json_at("items.1.fragment") == "null"
-    expect boss.put("{finds}/HC-2", correction(what: hc_2.replace("shaft", "tail"))).status() == 422
+    expect boss.put("{finds}/HC-2", correction(what: Specimen { ..hc_2, zones: ["head", "tail"] }))
+        .status()
+      == 422
     expect ann.delete("{finds}/HC-2").status() == 403
     expect history_of(ann, "HC-2").int_at("items.size") == 2
     expect history_of(ann, "HC-9").status() == 404
@@ -694,8 +690,7 @@ test "README.md's count stays checkable, whatever happens after it's published" 
     // The report outlasts its selection, and a restart.
     expect boss.delete("/digs/pit/selections/north").status() == 204
     expect select(boss, `{"name":"north","areas":[{"from":"Z1"}]}`).status() == 201
-    kill()
-    start([])
+    kill_and_restart()
     expect ann.get(season).body == kept.body
     expect column(ann.get("{season}/changes"), "label") == ["HC-2", "HC-3", "HC-4"]
     for part in ["fragments", "changes", "templates/dire-wolf"] {
@@ -760,8 +755,7 @@ test "a template isn't saved over one that its curator hasn't read" with scenari
       and saved.contains("tibia")
       and not saved.contains("ulna")
 
-    kill()
-    start([])
+    kill_and_restart()
     expect save_if(cy, "dire-wolf", second, with_bone(tibia, "ulna")).status() == 200
     expect save_if(cy, "fox", second, dire_wolf).status() == 412
     expect cy.get("/templates/fox").status() == 404
@@ -806,10 +800,7 @@ test "a tag is good until its template changes, and never again" (seed: u64) wit
     boss = log_in("boss")
     var rng = random.new(seed), seen: List<Text> = [], present = Map<Text, (Text, Text)>()
     for _ in 0..40 {
-      if rng.below(15) == 0 {
-        kill()
-        start([])
-      }
+      if rng.below(15) == 0 { kill_and_restart() }
 
       species = species_names[rng.below(2)]
       (path, earlier) = ("/templates/{species}", present.get(species))
@@ -954,7 +945,7 @@ test "a version that's put back is counted again, and leaves a report's changes"
 
     // A correction is undone.
     expect boss.post(kept, `{"name":"season-1","selection":"north"}`).status() == 201
-    right = correction("C7", 135, hc_2.replace("left", "right"))
+    right = correction("C7", 135, Specimen { ..hc_2, side: :right })
     expect boss.put("{finds}/HC-2", right).status() == 200
     expect count(boss, "north").int_at("animals") == 2
     left = restore(boss, "HC-2", 1)
@@ -1016,8 +1007,7 @@ test "a version that's put back is counted again, and leaves a report's changes"
     expect refusal(restore(ann, "HC-2", 2)) == (403, "not_yours")
     for i, label in ["HC-2", "HC-4"] { expect history_of(boss, label).body == histories[i].body }
 
-    kill()
-    start([])
+    kill_and_restart()
     for i, label in ["HC-2", "HC-4"] { expect history_of(boss, label).body == histories[i].body }
     expect count(boss, "north").int_at("animals") == 4
     expect boss.get("{kept}/season-1").int_at("count.animals") == 3
@@ -1045,7 +1035,7 @@ test "a restore's refusals come in order" with scenarios {
     expect refusal(restore(boss, "1", 1)) == (422, "unknown_bone")
 
     // Those all come before the refusal for another find.
-    expect record(ann, find_json("1", what: `"species":"wolf","bone":"rib"`)).status() == 201
+    expect record(ann, find_json("1", what: rib)).status() == 201
     expect refusal(restore(boss, "1", 2)) == (422, "nothing_to_restore")
     expect refusal(restore(ann, "1", 1)) == (403, "not_yours")
     expect refusal(restore(boss, "1", 1)) == (422, "unknown_bone")
@@ -1057,7 +1047,7 @@ test "a restore's refusals come in order" with scenarios {
 test "a version isn't restored while its template lacks something that it names" with scenarios {
   with_pit(ann => {
     boss = log_in("boss")
-    expect record(ann, find_json("1", what: femur + `,"stage":"fused"`)).status() == 201
+    expect record(ann, find_json("1", what: fused_femur)).status() == 201
     for round, (text, replacement, code) in [
       (`"femur"`, `"thigh"`, "unknown_bone"),
       (`"femur","left":1`, `"femur","left":0`, "unknown_side"),
@@ -1105,7 +1095,8 @@ test "a restore waits until another find has been removed from its label" with s
     _ = set_up_north(boss)
     anns = record(ann, find_json("HC-4", "B8", 125, hc_1))
     expect boss.delete(path).status() == 204
-    bobs = record(bob, find_json("HC-4", "B8", 125, dire_atlas + `,"zones":["dorsal-arch"]`))
+    arch = Specimen { ..dire_atlas, zones: ["dorsal-arch"] }
+    bobs = record(bob, find_json("HC-4", "B8", 125, arch))
     expect refusal(restore(boss, "HC-4", 1)) == (409, "label_taken")
     expect refusal(restore(ann, "HC-4", 1)) == (403, "not_yours")
     expect boss.get(path).body == bobs.body and history_of(boss, "HC-4").int_at("items.size") == 3
@@ -1180,11 +1171,11 @@ test "whatever fails, a restore is saved with its entry or not at all, and a ret
   })
 }
 
-// Returns the fields that a volunteer sends for an entry, without its label or any braces.
-fn fields_of(entry: Entry) -> Text {
-  seen = json.encode(entry.seen)
-  "\"species\":\"{entry.species}\",\"square\":\"{entry.place.square}\","
-    + "\"depth_cm\":{entry.place.depth_cm},{seen[1..seen.size - 1]}"
+// Returns the body that records an entry, or with no label the one that corrects it.
+fn entry_json(label: Str?, entry: Entry) -> Text {
+  pieces.Description { bone, side, zones, stage } = entry.seen
+  what = Specimen { species: entry.species, bone, side, zones, stage }
+  find_json(label, "{entry.place.square}", entry.place.depth_cm, what)
 }
 
 // Runs a scene on a server that has two digs and two species, with a client for each Person.
@@ -1228,11 +1219,11 @@ fn change_both(clients: [TestClient], edit book: Notebook, edit rng: Rng) {
   (client, path) = (clients[Int(entry.author)], "/digs/{entry.dig}/fragments")
   match rng.below(10) {
     0..=3 => {
-      reply = client.post(path, "\{\"label\":\"{entry.label}\",{fields_of(entry)}}")
+      reply = client.post(path, entry_json(entry.label, entry))
       expect reply.status() == book.record(entry)
     }
     4..=5 => {
-      reply = client.put("{path}/{entry.label.lower_ascii()}", "\{{fields_of(entry)}}")
+      reply = client.put("{path}/{entry.label.lower_ascii()}", entry_json(none, entry))
       expect reply.status() == book.correct(entry)
     }
     6 => expect client.delete("{path}/{entry.label}").status() == book.remove(entry)
@@ -1252,8 +1243,7 @@ test "finds, corrections, removals, restores and revisions go as in a notebook" 
     var rng = random.new(seed)
     for _ in 0..40 { change_both(clients, edit book, edit rng) }
 
-    kill()
-    start([])
+    kill_and_restart()
     for _ in 0..40 { change_both(clients, edit book, edit rng) }
 
     for dig in dig_names {
@@ -1264,7 +1254,7 @@ test "finds, corrections, removals, restores and revisions go as in a notebook" 
     boss = log_in("boss")
     for entry in book.entries {
       path = "/digs/{entry.dig}/fragments/{entry.label}"
-      expect boss.get(path).body.contains(fields_of(entry) + `,"recorded_by"`)
+      expect_record(json.parse(boss.get(path).body).root(), entry)
       expect boss.delete(path).status() == 204
     }
 
@@ -1347,8 +1337,8 @@ test "selections and their combinations are listed and counted as in a notebook"
 
 fn expect_record(shown: json.Node, expected: Entry?) {
   if expected is some(entry) {
-    expect shown.json()
-      .starts_with("\{\"label\":\"{entry.label}\",{fields_of(entry)},\"recorded_by\"")
+    sent = entry_json(entry.label, entry)
+    expect shown.json().starts_with(sent.trim_suffix("}") + `,"recorded_by"`)
   } else {
     expect shown.json() == "null"
   }
@@ -1430,8 +1420,7 @@ test "histories and reports are as in a notebook, and in copies of it" (seed: u6
       )
     }
 
-    kill()
-    start([])
+    kill_and_restart()
     for dig in dig_names { expect_histories(ann, dig, book) }
     for (path, body, published) in kept {
       expect ann.get(path).body == body
@@ -1452,11 +1441,11 @@ test "whenever a count has moved since a report, its changes say why" (seed: u64
       kept = keep(boss, "{round}")
       for _ in 0..=rng.below(2) {
         reply = if rng.below(3) == 0 {
-          side = ["left", "right"][rng.below(2)]
-          ann.put(
-            "/digs/pit/fragments/{rng.below(4)}",
-            correction(what: femur.replace("left", side)),
-          )
+          side = [Side.left, Side.right][rng.below(2)]
+          ann.put("/digs/pit/fragments/{rng.below(4)}", correction(what: Specimen {
+            ..femur,
+            side,
+          }))
         } else {
           boss.put(
             "/templates/wolf",
@@ -1510,16 +1499,15 @@ fn set_up_dig(name: Str) -> Customer {
   volunteer = member("{name}-volunteer", :volunteer)
   newcomer = sign_up("{name}-newcomer")
   species = name.lower_ascii()
-  what = femur.replace("wolf", species) + `,"stage":"fused"`
+  what = Specimen { ..fused_femur, species }
   dig = "/digs/{species}"
   expect curator.put("/templates/{species}", wolf_json).status() == 201
   expect curator.post("/digs", json.object().put("name", species).finish()).status() == 201
   expect volunteer.post("{dig}/fragments", find_json(name, what: what)).status() == 201
-  atlas = "\"species\":\"{species}\"," + `"bone":"atlas","side":"midline"`
+  atlas = Specimen { species, bone: "atlas", side: :midline }
   expect volunteer.post("{dig}/fragments", find_json("{name}-2", what: atlas)).status() == 201
   for corrected in [atlas, what] {
-    moved = `{"square":"A2","depth_cm":5,` + corrected + "}"
-    expect volunteer.put("{dig}/fragments/{name}", moved).status() == 200
+    expect volunteer.put("{dig}/fragments/{name}", correction("A2", 5, corrected)).status() == 200
   }
 
   expect volunteer.post("{dig}/selections", everywhere).status() == 201

@@ -1,6 +1,6 @@
 // Three pieces of dire wolves' femurs in the selection "north", from which several scenes start.
 import server/scenarios { TestClient }
-import ./steps { find_json, record, select }
+import ./steps { find_json, record, select, Specimen }
 
 pub const dire_wolf = `{"ages":["pup","yearling","adult"],"bones":[`
   + `{"name":"femur","left":1,"right":1,"zones":["head","shaft","knee"],"stages":[`
@@ -8,11 +8,11 @@ pub const dire_wolf = `{"ages":["pup","yearling","adult"],"bones":[`
   + `{"name":"fused","youngest":"adult","oldest":"adult"}]},`
   + `{"name":"atlas","midline":1,"zones":["dorsal-arch","left-wing","right-wing"]}]}`
 
-const dire_femur = `"species":"dire-wolf","bone":"femur",`
-pub const hc_1 = dire_femur + `"side":"left","zones":["head"],"stage":"fused"`
-pub const hc_2 = dire_femur + `"side":"left","zones":["head","shaft"],"stage":"fused"`
-pub const hc_3 = dire_femur + `"zones":["knee"],"stage":"unfused"`
-pub const dire_atlas = `"species":"dire-wolf","bone":"atlas"`
+const dire_femur = Specimen { species: "dire-wolf", bone: "femur" }
+pub const hc_1 = Specimen { ..dire_femur, side: :left, zones: ["head"], stage: "fused" }
+pub const hc_2 = Specimen { ..dire_femur, side: :left, zones: ["head", "shaft"], stage: "fused" }
+const hc_3 = Specimen { ..dire_femur, zones: ["knee"], stage: "unfused" }
+pub const dire_atlas = Specimen { species: "dire-wolf", bone: "atlas" }
 
 pub const north_count = `{"animals":3,"fragment_count":3,"species":[`
   + `{"species":"dire-wolf","animals":3,"fragment_count":3,"evidence":[`

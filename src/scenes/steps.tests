@@ -1,10 +1,12 @@
 // The steps that several files of scenes use. A scene is a test that runs the real server on a
 // simulated network, disk and clock.
-import json
-import server/scenarios { Reply, TestClient, anonymous, as_user }
+import json { Json }
+import server/scenarios { Reply, TestClient, anonymous, as_user, kill, start }
 import ../access { Role }
 import ../main { with_server }
+import ../names { Name }
 import ../samples { wolf_json }
+import ../skeleton { Side }
 
 // ## Setting up
 
@@ -18,6 +20,11 @@ pub fn with_pit(scene: fn(TestClient)) {
   })
 }
 
+pub fn kill_and_restart() {
+  kill()
+  start([])
+}
+
 pub fn sign_up(name: Str) -> TestClient {
   as_user(name).with_login(anonymous().post("/join", "name={name}&password={name}+password", :form))
 }
@@ -29,17 +36,20 @@ pub fn log_in(name: Str) -> TestClient {
 
 // Tries to give a role to the member who has this name. `found_by` looks up their id.
 pub fn set_role(by: TestClient, name: Str, role: Role, found_by: Str = "boss") -> Reply {
-  listed = log_in(found_by).get("/members")
-  for at in 0..listed.int_at("items.size") {
-    if listed.text_at("items.{at}.name") == name {
-      return by.put(
-        "/members/{listed.text_at("items.{at}.id")}/role",
-        "\{\"role\":\"{role.name}\"}",
-      )
-    }
-  }
+  set_role_by_id(by, member_ids(log_in(found_by))[name], role)
+}
 
-  panic("there's no such member")
+pub fn set_role_by_id(by: TestClient, id: Str, role: Role) -> Reply {
+  by.put("/members/{id}/role", json.object().put("role", role.name).finish())
+}
+
+// Returns each member's id, by their name.
+pub fn member_ids(curator: TestClient) -> Map<Text, Text> {
+  listed = curator.get("/members")
+  var ids = Map<Text, Text>()
+  for at, name in column(listed, "name") { ids[name] = listed.text_at("items.{at}.id") }
+
+  ids
 }
 
 pub fn member(name: Str, role: Role) -> TestClient {
@@ -48,20 +58,49 @@ pub fn member(name: Str, role: Role) -> TestClient {
   client
 }
 
+// ## Finds
+
+// What a find is. A field that's none isn't sent.
+pub data Specimen {
+  species: Text,
+  bone: Name,
+  side: Side? = none,
+  zones: List<Name>? = none,
+  stage: Name? = none,
+}
+
+pub const femur = Specimen { species: "wolf", bone: "femur", side: :left, zones: ["head"] }
+pub const fused_femur = Specimen { ..femur, stage: "fused" }
+pub const rib = Specimen { species: "wolf", bone: "rib" }
+
+// The fields are in the order in which a record shows them.
+data FindBody is Json {
+  label: Text?,
+  species: Text,
+  square: Text,
+  depth_cm: Int,
+  bone: Name,
+  side: Side?,
+  zones: List<Name>?,
+  stage: Name?,
+}
+
+pub fn find_json(
+  label: Str?,
+  square: Str = "A1",
+  depth_cm: Int = 10,
+  what: Specimen = femur,
+) -> Text {
+  Specimen { species, bone, side, zones, stage } = what
+  json.encode(FindBody { label, species, square, depth_cm, bone, side, zones, stage })
+}
+
+pub fn correction(square: Str = "A1", depth_cm: Int = 10, what: Specimen = femur) -> Text {
+  find_json(none, square, depth_cm, what)
+}
+
 // ## Requests
 // These are all for the dig "pit".
-
-pub const femur = `"species":"wolf","bone":"femur","side":"left","zones":["head"]`
-
-// Returns the body for a new fragment. `what` is its species and description.
-pub fn find_json(label: Str, square: Str = "A1", depth_cm: Int = 10, what: Str = femur) -> Text {
-  "\{\"label\":\"{label}\",\"square\":\"{square}\",\"depth_cm\":{depth_cm},{what}}"
-}
-
-// Returns the body that corrects a fragment.
-pub fn correction(square: Str = "A1", depth_cm: Int = 10, what: Str = femur) -> Text {
-  "\{\"square\":\"{square}\",\"depth_cm\":{depth_cm},{what}}"
-}
 
 pub fn record(by: TestClient, body: Str) -> Reply { by.post("/digs/pit/fragments", body) }
 
