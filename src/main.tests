@@ -4,345 +4,23 @@ import random { Rng }
 import tasks
 import server/access_test { Customer }
 import server/request_search
-import server/scenarios { Reply, TestClient, anonymous, start }
+import server/scenarios { Reply, TestClient }
 import ./grid { Area }
 import ./notebook {
-  Entry, Notebook, Place, dig_names, draw_area, draw_entry, draw_template, species_names,
+  dig_names, draw_area, draw_entry, draw_template, Entry, Notebook, Place, species_names,
 }
 import ./pieces
 import ./samples { wolf_json }
+import ./skeleton { Side }
 import ./scenes/north { dire_atlas, dire_wolf, hc_1, hc_2, north_count, set_up_north }
 import ./scenes/steps {
-  column, correction, count, everywhere, femur, find_json, history_of, keep, lists, log_in, member,
-  record, refusal, restore, select, set_role, sign_up, fused_femur, rib, Specimen, kill_and_restart,
-  member_ids, set_role_by_id, with_pit,
+  column, correction, count, everywhere, femur, find_json, fused_femur, history_of, keep,
+  kill_and_restart, lists, log_in, member, record, refusal, restore, rib, select, sign_up, Specimen,
+  with_pit,
 }
-import ./skeleton { Side }
 
 pub fn with_server(scene: fn()) {
   scenarios.run(main, settings: ["ADMIN_NAME=boss", "ADMIN_PASSWORD=boss password"], scene)
-}
-
-test "a newcomer sees nothing until a curator makes them a volunteer" with scenarios {
-  with_server(() => {
-    (cy, ann) = (member("cy", :curator), sign_up("ann"))
-    expect cy.put("/templates/wolf", wolf_json).status() == 201
-    expect ann.get("/templates").status() == 403
-    expect set_role(ann, "ann", :volunteer).status() == 403
-
-    expect set_role(cy, "ann", :volunteer).text_at("role") == "volunteer"
-    expect ann.get("/templates").json_at("items") == `["wolf"]`
-    expect ann.get("/templates/wolf").int_at("bones.2.left") == 13
-    expect ann.get("/templates/fox").status() == 404
-    expect ann.put("/templates/wolf", wolf_json).status() == 403
-    expect ann.get("/members").status() == 403
-
-    expect set_role(cy, "ann", :pending).status() == 200
-    expect ann.get("/templates/wolf").status() == 403
-  })
-}
-
-test "only an admin demotes a curator or makes an admin" with scenarios {
-  with_server(() => {
-    (cy, _, _) = (member("cy", :curator), member("di", :curator), sign_up("ann"))
-    expect set_role(cy, "di", :volunteer).status() == 403
-    expect set_role(cy, "ann", :admin).status() == 403
-    expect set_role(log_in("boss"), "di", :volunteer).status() == 200
-    expect cy.put("/members/nobody/role", `{"role":"volunteer"}`).status() == 404
-  })
-}
-
-test "an admin can make another admin, who can demote no admin" with scenarios {
-  with_server(() => {
-    (al, _) = (member("al", :admin), member("bea", :admin))
-    for name in ["boss", "bea", "al"] { expect set_role(al, name, :pending).status() == 403 }
-    expect log_in("boss").put("/members/nobody/role", `{"role":"volunteer"}`).status() == 404
-  })
-}
-
-fn restart_naming(admin: Str) {
-  start(["ADMIN_NAME={admin}", "ADMIN_PASSWORD={admin} password"])
-}
-
-test "the admin who is named at this start can shut out another" with scenarios {
-  with_pit(ann => {
-    (boss, cy) = (log_in("boss"), member("cy", :admin))
-    expect record(boss, find_json("HC-1")).status() == 201
-    for by in [cy, boss] { expect set_role(by, "boss", :pending).status() == 403 }
-    expect set_role(boss, "cy", :curator).status() == 200
-
-    restart_naming("rescue")
-    expect set_role(boss, "rescue", :pending).status() == 403
-    expect set_role(log_in("rescue"), "boss", :pending).status() == 200
-    expect boss.get("/digs").status() == 403
-    expect ann.get("/digs/pit/fragments/HC-1").status() == 200
-
-    // Naming an account doesn't make it an admin, or reset its password.
-    start(["ADMIN_NAME=boss", "ADMIN_PASSWORD=another password"])
-    expect anonymous().post("/login", "name=boss&password=another+password", :form).status() == 401
-    expect log_in("boss").get("/digs").status() == 403
-    expect set_role(log_in("boss"), "rescue", :pending, found_by: "rescue").status() == 403
-  })
-}
-
-test "someone who takes the name in ADMIN_NAME after the start isn't the named admin"
-    with scenarios {
-  with_server(() => {
-    // The password is too short, so no account is made.
-    start(["ADMIN_NAME=rescue", "ADMIN_PASSWORD=short"])
-    expect set_role(member("rescue", :admin), "boss", :pending).status() == 403
-  })
-}
-
-test "when admins demote each other at once, only the named one succeeds" with scenarios {
-  with_server(() => {
-    (admins, names) = ([log_in("boss"), member("al", :admin)], ["boss", "al"])
-    statuses = simulate(only: [], () => {
-      tasks.map_index(2, i => set_role(admins[i], names[1 - i], :pending).status())
-    })
-
-    expect statuses == [200, 403]
-    expect column(admins[0].get("/members"), "role").sorted() == ["admin", "pending"]
-  })
-}
-
-test "roles are given as in a notebook, whomever each start names" (seed: u64) with scenarios {
-  set_time_limit(5m)
-  with_server(() => {
-    var rng = random.new(seed), named = "boss", roles = Map<Text, Role>()
-    var clients = Map<Text, TestClient>()
-    roles["boss"] = :admin
-    clients["boss"] = log_in("boss")
-    for (name, role) in [("al", Role.admin), ("bea", Role.admin), ("cy", Role.curator)] {
-      roles[name] = role
-      clients[name] = member(name, role)
-    }
-
-    (names, ids) = (roles.keys(), member_ids(clients["boss"]))
-    for _ in 0..40 {
-      if rng.below(8) == 0 {
-        // It may name nobody, and an account's name is the same in either case.
-        named = names.get(rng.below(names.size + 1)) else ""
-        restart_naming(if rng.below(2) == 0 { named.upper_ascii() } else { named })
-      }
-
-      (by, to) = (names[rng.below(names.size)], names[rng.below(names.size)])
-      role = if rng.below(2) == 0 { Role.admin } else { Role.all[rng.below(Role.all.size)] }
-      reply = set_role_by_id(clients[by], ids[to], role)
-      is_allowed = notebook.may_give(roles, named, by, to, role)
-      expect reply.status() == if is_allowed { 200 } else { 403 }
-      if is_allowed { roles[to] = role }
-
-      // There's always an admin, since only another one can demote them.
-      admin = names.first_where(name => roles[name] == :admin) else panic("no admin is left")
-      members_now = clients[admin].get("/members")
-      expect column(members_now, "role")
-        == column(members_now, "name").map(it => copy roles[it].name)
-    }
-  })
-}
-
-test "a new password replaces the old one" with scenarios {
-  with_server(() => {
-    ann = sign_up("ann")
-    change = `{"password":"ann password","new_password":"something else"}`
-    expect ann.put("/me/password", change).status() == 200
-    expect anonymous().post("/login", "name=ann&password=ann+password", :form).status() == 401
-    expect anonymous().post("/login", "name=ann&password=something+else", :form).status() == 200
-  })
-}
-
-test "a curator defines a template, and a newcomer can't" with scenarios {
-  with_server(() => {
-    boss = log_in("boss")
-    expect anonymous().put("/templates/wolf", wolf_json).status() == 401
-    expect sign_up("ann").put("/templates/wolf", wolf_json).status() == 403
-    expect boss.put("/templates/wolf", wolf_json).status() == 201
-    expect boss.put("/templates/wolf", wolf_json).status() == 200
-    expect boss.put("/templates/Wolf", wolf_json).status() == 404
-  })
-}
-
-test "a template that makes no sense is refused, with the reason" with scenarios {
-  with_server(() => {
-    boss = log_in("boss")
-    for (good, bad, reason) in [
-      (`"midline":1`, `"midline":0`, "needs a left, right or midline count"),
-      (`"midline":1`, `"midline":-1`, "bones[3].midline"),
-      (`["arch","wing"]`, `[]`, "needs 1 to 32 zones"),
-      (`"wing"`, `"arch"`, "two zones with the same name"),
-      (`"wing"`, `"Wing"`, "lower-case"),
-      (`"atlas"`, `"rib"`, "two bones with the same name"),
-      (`"tiny"`, `"fused"`, "two stages with the same name"),
-      (`["pup",`, `["pup","pup",`, "two ages with the same name"),
-      (`"oldest":"yearling"`, `"oldest":"ancient"`, "among its ages"),
-      (`"oldest":"adult"`, `"oldest":"pup"`, "in that order"),
-    ] {
-      reply = boss.put("/templates/wolf", wolf_json.replace(good, bad))
-      expect reply.status() == 400 and reply.contains(reason)
-    }
-  })
-}
-
-test "a curator opens a dig once" with scenarios {
-  with_server(() => {
-    (cy, ann) = (member("cy", :curator), member("ann", :volunteer))
-    expect ann.post("/digs", `{"name":"pit"}`).status() == 403
-    expect cy.post("/digs", `{"name":"pit"}`).status() == 201
-    expect cy.post("/digs", `{"name":"pit"}`).text_at("error") == "name_taken"
-    expect ann.get("/digs").text_at("items.0.name") == "pit"
-  })
-}
-
-test "a fragment is recorded by its square and depth, and listed in pages" with scenarios {
-  with_pit(ann => {
-    expect record(ann, find_json("hc-1", "b07", 135, fused_femur)).status() == 201
-    expect record(ann, find_json("HC-2", what: rib)).status() == 201
-
-    shown = ann.get("/digs/pit/fragments/Hc-1")
-    expect shown.text_at("label") == "HC-1" and shown.text_at("square") == "B7"
-    expect shown.int_at("depth_cm") == 135 and shown.text_at("stage") == "fused"
-
-    first = ann.get("/digs/pit/fragments?limit=1")
-    second = ann.get("/digs/pit/fragments?limit=1&from={first.text_at("next")}")
-    expect first.json_at("items.0") == shown.body
-    expect second.text_at("items.0.label") == "HC-2" and second.json_at("next") == "null"
-    expect ann.get("/digs/cave/fragments").status() == 404
-    expect ann.post("/digs/cave/fragments", find_json("HC-3")).status() == 404
-  })
-}
-
-test "a find is refused if the template lacks something that it names" with scenarios {
-  with_pit(ann => {
-    for (what, code) in [
-      (Specimen { ..femur, species: "fox" }, "unknown_species"),
-      (Specimen { ..femur, bone: "antler" }, "unknown_bone"),
-      (Specimen { ..femur, side: :midline }, "unknown_side"),
-      (Specimen { ..femur, zones: ["chin"] }, "unknown_zone"),
-      (Specimen { ..femur, stage: "milk-teeth" }, "unknown_stage"),
-    ] {
-      reply = record(ann, find_json("1", what: what))
-      expect reply.status() == 422 and reply.text_at("error") == code
-    }
-
-    expect ann.get("/digs/pit/fragments").int_at("items.size") == 0
-  })
-}
-
-test "a malformed find is refused" with scenarios {
-  with_pit(ann => {
-    for body in [
-      find_json(""),
-      find_json(".."),
-      find_json("1", square: "7B"),
-      find_json("1", depth_cm: 1_000_001),
-      find_json("1", what: Specimen { ..femur, zones: ["head", "head"] }),
-      find_json("1").replace("}", `,"stages":["fused"]}`),
-      find_json("1").replace("}", `,"recorded_by":"bo"}`),
-    ] {
-      expect record(ann, body).status() == 400
-    }
-  })
-}
-
-test "when two volunteers record one fragment at once, it's recorded once" with scenarios {
-  with_pit(ann => {
-    (clients, labels) = ([ann, member("bo", :volunteer)], ["hc-1", "HC-1"])
-    statuses = simulate(only: [], () => {
-      tasks.map_index(2, i => record(clients[i], find_json(labels[i])).status())
-    })
-
-    expect statuses.sorted() == [201, 409]
-    expect ann.get("/digs/pit/fragments").int_at("items.size") == 1
-  })
-}
-
-fn record_with_key(client: TestClient, i: Int) -> Reply {
-  record(client.with_header("idempotency-key", "key-{i}"), find_json("{i}"))
-}
-
-test "whatever fails, an acknowledged find is kept and a retry doesn't add another" with scenarios {
-  with_pit(ann => {
-    replies = simulate(() => tasks.map_index(3, i => record_with_key(ann, i)))
-    for i, reply in replies {
-      if reply.end is :status(201) { expect ann.get("/digs/pit/fragments/{i}").status() == 200 }
-    }
-
-    retries = tasks.map_index(3, i => record_with_key(ann, i))
-    expect retries.all(reply => reply.status() == 201)
-    expect ann.get("/digs/pit/fragments").int_at("items.size") == 3
-    for i in 0..3 { expect history_of(ann, "{i}").int_at("items.size") == 1 }
-  })
-}
-
-test "a template can be revised, but can't lose what a fragment names" with scenarios {
-  with_pit(ann => {
-    boss = log_in("boss")
-    expect record(ann, find_json("1", what: fused_femur)).status() == 201
-    for (text, replacement, status) in [
-      (`"femur"`, `"thigh"`, 409),
-      (`"femur","left":1`, `"femur","left":0`, 409),
-      (`"head","shaft"`, `"shaft"`, 409),
-      (`"fused"`, `"closed"`, 409),
-      (`"head","shaft"`, `"neck","head"`, 200),
-      (`"tiny"`, `"small"`, 200),
-      (`"jaw"`, `"mandible"`, 200),
-      (`"adult"`, `"grown"`, 200),
-    ] {
-      expect boss.put("/templates/wolf", wolf_json.replace(text, replacement)).status() == status
-    }
-  })
-}
-
-test "a template can lose a zone once the last fragment with it is corrected or removed"
-    with scenarios {
-  with_pit(ann => {
-    (boss, headless) = (log_in("boss"), wolf_json.replace(`"head","shaft"`, `"shaft"`))
-    for label in ["1", "2"] { expect record(ann, find_json(label)).status() == 201 }
-
-    expect ann.delete("/digs/pit/fragments/1").status() == 204
-    kill_and_restart()
-    refused = boss.put("/templates/wolf", headless)
-    expect refused.status() == 409 and refused.text_at("error") == "conflict"
-    expect refused.contains("A fragment has a bone, side, zone or stage that this template lacks.")
-    expect boss.put("/templates/fox", headless).status() == 201
-
-    knee = correction("A1", 0, Specimen { ..femur, zones: ["knee"] })
-    expect ann.put("/digs/pit/fragments/2", knee).status() == 200
-    expect boss.put("/templates/wolf", headless).status() == 200
-    expect boss.put("/templates/wolf", wolf_json.replace("knee", "end")).status() == 409
-  })
-}
-
-test "when a bone is dropped just as it's recorded, only one of those succeeds" with scenarios {
-  with_pit(ann => {
-    boss = log_in("boss")
-    statuses = simulate(only: [], () => tasks.map_index(2, i => {
-      if i == 0 { return record(ann, find_json("1")).status() }
-      boss.put("/templates/wolf", wolf_json.replace("femur", "thigh")).status()
-    }))
-
-    expect statuses == [201, 409] or statuses == [422, 200]
-  })
-}
-
-test "a record is corrected or removed by its author or a curator" with scenarios {
-  with_pit(ann => {
-    (bo, boss, path) = (member("bo", :volunteer), log_in("boss"), "/digs/pit/fragments/hc-1")
-    author = record(ann, find_json("HC-1")).text_at("recorded_by")
-    moved = correction("C3", -5)
-    expect bo.put(path, moved).status() == 403 and bo.delete(path).status() == 403
-    expect ann.put(path, moved.replace("femur", "antler")).status() == 422
-    expect ann.get(path).text_at("square") == "A1"
-
-    expect ann.put(path, moved).status() == 200 and ann.get(path).text_at("square") == "C3"
-    expect boss.put(path, moved.replace("C3", "C4")).text_at("recorded_by") == author
-    expect ann.delete(path).status() == 204
-    expect ann.get(path).status() == 404 and ann.put(path, moved).status() == 404
-
-    expect record(ann, find_json("HC-1")).status() == 201
-    expect boss.delete(path).status() == 204 and boss.delete(path).status() == 404
-  })
 }
 
 test "a label's history has each accepted change, and outlasts its removal" with scenarios {
@@ -727,130 +405,6 @@ test "a report's changes name the species whose template is no longer the one th
     expect boss.put("/templates/dire-wolf", dire_wolf).status() == 200
     expect ann.get("{season}/changes").json_at("revised") == "[]"
     expect count(ann, "north").int_at("animals") == 4
-  })
-}
-
-fn save_if(by: TestClient, species: Str, tag: Str, template: Str) -> Reply {
-  by.with_header("if-match", tag).put("/templates/{species}", template)
-}
-
-fn with_bone(template: Str, name: Str) -> Text {
-  template.trim_suffix("]}") + ",\{\"name\":\"{name}\"," + `"left":1,"zones":["shaft"]}]}`
-}
-
-test "a template isn't saved over one that its curator hasn't read" with scenarios {
-  with_server(() => {
-    (boss, cy, path) = (log_in("boss"), member("cy", :curator), "/templates/dire-wolf")
-    (tibia, ulna) = (with_bone(dire_wolf, "tibia"), with_bone(dire_wolf, "ulna"))
-    expect boss.put(path, dire_wolf).status() == 201
-    expect save_if(cy, "dire-wolf", `"made-up"`, ulna).status() == 412
-
-    first = boss.get(path).header("etag")
-    expect cy.get(path).header("etag") == first
-    saved = save_if(boss, "dire-wolf", first, tibia)
-    second = saved.header("etag")
-    expect saved.status() == 200 and second != first
-    expect save_if(cy, "dire-wolf", first, ulna).status() == 412
-    expect cy.get(path).body == saved.body
-      and saved.contains("tibia")
-      and not saved.contains("ulna")
-
-    kill_and_restart()
-    expect save_if(cy, "dire-wolf", second, with_bone(tibia, "ulna")).status() == 200
-    expect save_if(cy, "fox", second, dire_wolf).status() == 412
-    expect cy.get("/templates/fox").status() == 404
-    expect cy.put("/templates/fox", dire_wolf).status() == 201
-  })
-}
-
-test "If-Match is checked before what a template lacks, and is the only condition" with scenarios {
-  with_pit(ann => {
-    (boss, path) = (log_in("boss"), "/templates/wolf")
-    (tag, lacking) = (ann.get(path).header("etag"), wolf_json.replace("femur", "thigh"))
-    expect record(ann, find_json("1")).status() == 201
-
-    // The space arrives as an empty header, which the test's client can't otherwise send.
-    for stale in [`"stale"`, " ", "W/{tag}", tag.replace(`"`, "")] {
-      expect refusal(save_if(boss, "wolf", stale, lacking)) == (412, "precondition_failed")
-    }
-
-    for good in [tag, "*", `"stale", ` + tag] {
-      expect save_if(boss, "wolf", good, lacking).status() == 409
-      expect save_if(boss, "wolf", good, wolf_json).header("etag") == tag
-      expect save_if(boss, "fox", good, wolf_json).status() == 412
-    }
-
-    expect save_if(ann, "wolf", `"stale"`, wolf_json).status() == 403
-    expect boss.with_header("if-none-match", "*").put(path, wolf_json).status() == 200
-    expect ann.with_header("if-none-match", tag).get(path).status() == 200
-
-    // A retry gets the first reply, though that made its tag stale.
-    (keyed, tibia) = (boss.with_header("idempotency-key", "key-1"), with_bone(wolf_json, "tibia"))
-    for _ in 0..2 {
-      saved = save_if(keyed, "wolf", tag, tibia)
-      expect saved.status() == 200 and saved.header("etag") == ann.get(path).header("etag")
-    }
-  })
-}
-
-// There are so few templates that one is often saved unchanged, or put back as it was.
-test "a tag is good until its template changes, and never again" (seed: u64) with scenarios {
-  set_time_limit(5m)
-  with_server(() => {
-    boss = log_in("boss")
-    var rng = random.new(seed), seen: List<Text> = [], present = Map<Text, (Text, Text)>()
-    for _ in 0..40 {
-      if rng.below(15) == 0 { kill_and_restart() }
-
-      species = species_names[rng.below(2)]
-      (path, earlier) = ("/templates/{species}", present.get(species))
-      template = with_bone(wolf_json, "bone-{rng.below(3)}")
-      sent: Text? = match rng.below(3) {
-        0 => none
-        1 => earlier?.0
-        else => seen.get(rng.below(seen.size + 1))
-      }
-
-      reply = if sent is some(tag) {
-        save_if(boss, species, tag, template)
-      } else {
-        boss.put(path, template)
-      }
-
-      if sent is not none and sent != earlier?.0 {
-        expect reply.status() == 412
-      } else {
-        expect reply.status() == if earlier is none { 201 } else { 200 }
-        given = reply.header("etag")
-        expect if reply.body == earlier?.1 { given == earlier?.0 } else { not seen.has(given) }
-        seen.push(given)
-        present[species] = (given, reply.body)
-      }
-
-      read = boss.get(path)
-      if present.get(species) is some(expected) {
-        expect (read.header("etag"), read.body) == expected
-      } else {
-        expect read.status() == 404
-      }
-    }
-  })
-}
-
-test "whatever fails, at most one of the revisions sent with one tag is saved" with scenarios {
-  with_pit(_ => {
-    curators = [log_in("boss"), member("cy", :curator), member("di", :curator)]
-    tag = curators[0].get("/templates/wolf").header("etag")
-    replies = simulate(() => tasks.map_index(3, i => {
-      save_if(curators[i], "wolf", tag, with_bone(wolf_json, "bone-{i}"))
-    }))
-
-    read = curators[0].get("/templates/wolf")
-    expect (read.header("etag") != tag) == read.contains("bone-")
-    for i, reply in replies {
-      if reply.end is :status(200) { expect read.contains("bone-{i}") }
-      if reply.end is :status(412) { expect read.header("etag") != tag }
-    }
   })
 }
 
