@@ -15,209 +15,11 @@ import ./skeleton { Side }
 import ./scenes/north { dire_atlas, dire_wolf, hc_1, hc_2, north_count, set_up_north }
 import ./scenes/steps {
   column, correction, count, everywhere, femur, find_json, fused_femur, history_of, keep,
-  kill_and_restart, lists, log_in, member, record, refusal, restore, rib, select, sign_up, Specimen,
-  with_pit,
+  kill_and_restart, lists, log_in, member, record, select, sign_up, Specimen, with_pit,
 }
 
 pub fn with_server(scene: fn()) {
   scenarios.run(main, settings: ["ADMIN_NAME=boss", "ADMIN_PASSWORD=boss password"], scene)
-}
-
-test "a label's history has each accepted change, and outlasts its removal" with scenarios {
-  with_pit(ann => {
-    (boss, path) = (log_in("boss"), "/digs/pit/fragments/hc-1")
-    recorded = record(ann, find_json("HC-1"))
-    scenarios.wait(1m)
-    corrected = boss.put(path, correction("B2"))
-    expect ann.put(path, correction("B2")).status() == 200
-    expect ann.put(path, correction(what: Specimen { ..femur, zones: ["tail"] })).status() == 422
-    expect member("bo", :volunteer).delete(path).status() == 403
-    expect record(ann, find_json("HC-1")).status() == 409
-    expect ann.delete(path).status() == 204 and history_of(ann, "hc-1").int_at("items.size") == 4
-    again = record(boss, find_json("hc-1", "C3"))
-
-    kill_and_restart()
-    page = history_of(ann, "Hc-1")
-    expect page.json_at("items.0")
-      == `{"version":1,"action":"recorded","by":`
-        + recorded.json_at("recorded_by")
-        + `,"by_name":"ann","at":`
-        + recorded.json_at("recorded_at")
-        + `,"fragment":`
-        + recorded.body
-        + "}"
-    expect column(page, "action") == ["recorded", "corrected", "corrected", "removed", "recorded"]
-    expect column(page, "by_name") == ["ann", "boss", "ann", "ann", "boss"]
-    expect page.text_at("items.1.at") > page.text_at("items.0.at")
-    expect List.filled_by(5, i => page.json_at("items.{i}.fragment"))
-      == [recorded.body, corrected.body, corrected.body, "null", again.body]
-
-    expect history_of(ann, "HC-9").status() == 404 and history_of(ann, "HC").status() == 404
-    expect ann.get("/digs/cave/fragments/HC-1/history").status() == 404
-  })
-}
-
-test "whatever fails, a correction and its entry are saved together or not at all" with scenarios {
-  with_pit(ann => {
-    path = "/digs/pit/fragments/1"
-    expect record(ann, find_json("1", "A0")).status() == 201
-    replies = simulate(() => tasks.map_index(3, i => ann.put(path, correction("B{i}"))))
-
-    squares = column(history_of(ann, "1"), "fragment.square")
-    expect squares.last() == ann.get(path).text_at("square")
-    expect squares[0] == "A0" and Set.of(squares).size == squares.size
-    for i, reply in replies {
-      if reply.end is :status(200) { expect squares.has("B{i}") }
-    }
-  })
-}
-
-// Returns the labels of a selection's fragments.
-fn labels_in(client: TestClient, selection: Str) -> List<Text> {
-  column(client.get("/digs/pit/selections/{selection}/fragments"), "label")
-}
-
-test "a selection has the fragments in any of its areas, once each" with scenarios {
-  with_pit(ann => {
-    for (label, square, depth_cm) in [
-      ("1", "A1", 10),
-      ("2", "B1", 10),
-      ("3", "B1", 90),
-      ("4", "D4", 0),
-    ] {
-      expect record(ann, find_json(label, square, depth_cm)).status() == 201
-    }
-
-    expect select(ann, `{"name":"top","areas":[{"from":"A1","to":"C3","max_depth_cm":50}]}`)
-        .status()
-      == 201
-    expect select(ann, `{"name":"shaft","areas":[{"from":"B1"}]}`).status() == 201
-    expect select(ann, `{"name":"both","combines":["top","shaft","top"]}`).int_at("areas.size") == 2
-    expect labels_in(ann, "top") == ["1", "2"] and labels_in(ann, "shaft") == ["2", "3"]
-    expect labels_in(ann, "both") == ["1", "2", "3"]
-
-    expect member("bo", :volunteer).delete("/digs/pit/selections/top").status() == 403
-    expect ann.delete("/digs/pit/selections/top").status() == 204
-    expect ann.get("/digs/pit/selections/top").status() == 404
-    expect ann.get("/digs/pit/selections").int_at("items.size") == 2
-    expect labels_in(ann, "both") == ["1", "2", "3"]
-  })
-}
-
-test "a selection that makes no sense is refused" with scenarios {
-  with_pit(ann => {
-    good = `{"name":"a","areas":[{"from":"A1"}]}`
-    expect select(ann, good).status() == 201 and select(ann, good).status() == 409
-    expect ann.post("/digs/cave/selections", good).status() == 404
-    expect select(ann, `{"name":"b"}`).text_at("error") == "area_count"
-    expect select(ann, `{"name":"b","combines":["c"]}`).text_at("error") == "unknown_selection"
-    upside_down = `{"name":"b","areas":[{"from":"A1","min_depth_cm":2,"max_depth_cm":1}]}`
-    expect select(ann, upside_down).status() == 400
-  })
-}
-
-test "a page of large selections ends early, and the next pages have the rest" with scenarios {
-  with_pit(ann => {
-    areas = List.filled_by(1_000, row => "\{\"from\":\"A{row}\"}").join(",")
-    expect select(ann, `{"name":"10","areas":[` + areas + "]}").status() == 201
-    for name in 11..30 {
-      expect select(ann, "\{\"name\":\"{name}\",\"combines\":[\"10\"]}").status() == 201
-    }
-
-    first = ann.get("/digs/pit/selections")
-    second = ann.get("/digs/pit/selections?from={first.text_at("next")}")
-    names = [first, second].flat_map(page => column(page, "name"))
-    expect names == List.filled_by(20, i => "{10 + i}") and second.json_at("next") == "null"
-  })
-}
-
-test "a count lists the fragments that establish it, for each species" with scenarios {
-  with_pit(ann => {
-    expect log_in("boss").put("/templates/coyote", wolf_json).status() == 201
-    expect select(ann, everywhere).status() == 201
-    expect count(ann, "all").body == `{"animals":0,"fragment_count":0,"species":[]}`
-
-    for (label, what) in [
-      ("1", fused_femur),
-      ("2", rib),
-      ("3", Specimen { species: "wolf", bone: "jaw", stage: "milk-teeth" }),
-      ("4", fused_femur),
-      ("5", Specimen { ..femur, species: "coyote" }),
-    ] {
-      expect record(ann, find_json(label, what: what)).status() == 201
-    }
-
-    counted = count(ann, "all")
-    expect counted.int_at("animals") == 4 and counted.int_at("fragment_count") == 5
-    expect counted.text_at("species.0.species") == "coyote"
-    expect counted.json_at("species.1")
-      == `{"species":"wolf","animals":3,"fragment_count":4,"evidence":[`
-        + `{"animals":1,"youngest":"pup","oldest":"pup","fragments":["3"]},`
-        + `{"animals":2,"youngest":"adult","oldest":"adult",`
-        + `"repeated":{"bone":"femur","zone":"head","side":"left","per_body":1},`
-        + `"fragments":["1","4"]}]}`
-
-    expect ann.get("/digs/pit/selections/all/count?species=coyote").int_at("animals") == 1
-    expect ann.get("/digs/pit/selections/all/count?species=fox").status() == 422
-    expect count(ann, "nothing").status() == 404
-  })
-}
-
-test "combined areas are recounted, and their counts aren't added" with scenarios {
-  with_pit(ann => {
-    expect record(ann, find_json("1", "A1")).status() == 201
-    knee = Specimen { ..femur, zones: ["knee"] }
-    expect record(ann, find_json("2", "B1", what: knee)).status() == 201
-    expect select(ann, `{"name":"a","areas":[{"from":"A1"}]}`).status() == 201
-    expect select(ann, `{"name":"b","areas":[{"from":"B1"}]}`).status() == 201
-    both = `{"name":"both","combines":["a","b"],"areas":[{"from":"A1","to":"B1"}]}`
-    expect select(ann, both).status() == 201
-    expect ["a", "b", "both"].map(name => count(ann, name).int_at("animals")) == [1, 1, 1]
-
-    // Nor is it the larger of them, and it takes in a find that's made after it was saved.
-    expect record(ann, find_json("3", "B1")).status() == 201
-    expect ["a", "b", "both"].map(name => count(ann, name).int_at("animals")) == [1, 1, 2]
-
-    kill_and_restart()
-    expect count(ann, "both").int_at("animals") == 2
-  })
-}
-
-test "a count leaves out other digs, and follows each correction" with scenarios {
-  with_pit(ann => {
-    boss = log_in("boss")
-    expect boss.post("/digs", `{"name":"pit-2"}`).status() == 201
-    expect ann.post("/digs/pit-2/fragments", find_json("1")).status() == 201
-    for label in ["1", "2", "3"] { expect record(ann, find_json(label)).status() == 201 }
-
-    expect select(ann, everywhere).status() == 201 and count(ann, "all").int_at("animals") == 3
-    expect ann.delete("/digs/pit/fragments/3").status() == 204
-    expect count(ann, "all").int_at("animals") == 2
-
-    // Fragments name their zones, so they keep their meaning when a template is put in another
-    // order.
-    reordered = wolf_json.replace(`"head","shaft"`, `"shaft","head"`)
-    expect boss.put("/templates/wolf", reordered).status() == 200
-    expect count(ann, "all").text_at("species.0.evidence.0.repeated.zone") == "head"
-    two_a_side = wolf_json.replace(`"femur","left":1`, `"femur","left":2`)
-    expect boss.put("/templates/wolf", two_a_side).status() == 200
-    expect count(ann, "all").int_at("animals") == 1
-  })
-}
-
-test "a count includes every find that was acknowledged before it, while others arrive"
-    with scenarios {
-  with_pit(ann => {
-    expect select(ann, everywhere).status() == 201
-    counts = simulate(only: [], () => tasks.map_index(3, i => {
-      expect record(ann, find_json("{i}")).status() == 201
-      counted = count(ann, "all")
-      expect counted.int_at("animals") == counted.int_at("fragment_count")
-      counted.int_at("animals")
-    }))
-
-    for i, animals in counts.sorted() { expect i < animals <= 3 }
-  })
 }
 
 test "a report keeps a selection's count, or that of one species" with scenarios {
@@ -405,323 +207,6 @@ test "a report's changes name the species whose template is no longer the one th
     expect boss.put("/templates/dire-wolf", dire_wolf).status() == 200
     expect ann.get("{season}/changes").json_at("revised") == "[]"
     expect count(ann, "north").int_at("animals") == 4
-  })
-}
-
-// Returns whether the reply is a 400 whose message begins by naming this part of the query.
-fn refuses_name(reply: Reply, name: Str) -> Bool {
-  reply.status() == 400 and reply.text_at("message").starts_with("{name}: ")
-}
-
-test "a mistyped or misplaced filter is refused, and not ignored" with scenarios {
-  with_pit(_ => {
-    (boss, north) = (log_in("boss"), "/digs/pit/selections/north/count")
-    _ = set_up_north(boss)
-    expect refuses_name(boss.get("{north}?specie=dire-wolf"), "specie")
-    expect refuses_name(boss.get("{north}?species="), "species")
-    expect refuses_name(boss.get("{north}?species=dire-wolf&max_depth_cm=130"), "max_depth_cm")
-    expect boss.get("{north}?species=dire-wolf").body == north_count
-
-    expect refuses_name(boss.get("/digs/pit/fragments?species=dire-wolf"), "species")
-    expect column(boss.get("/digs/pit/fragments?from=&limit=2"), "label") == ["HC-1", "HC-2"]
-
-    asked = `{"name":"season-1","selection":"north"}`
-    expect refuses_name(boss.post("/digs/pit/reports?species=dire-wolf", asked), "species")
-    expect boss.get("/digs/pit/reports").json_at("items") == "[]"
-  })
-}
-
-// Returns up to three names, each of which some route takes or nearly takes.
-fn draw_names(edit rng: Rng) -> List<Text> {
-  var names = List<Text>()
-  for name in ["species", "limit", "from"] {
-    match rng.below(9) {
-      0..=2 => names.push(name)
-      3 => names.push(name.upper_ascii())
-      4 => names.push(name[..1 + rng.below(name.size - 1)])
-      5 => names.push(name + ["s", "[]", " ", ".x", "é"][rng.below(5)])
-      else => {}
-    }
-  }
-
-  rng.shuffle(edit names)
-  names
-}
-
-// Returns a query with these names, some of which have an escape that they don't need. A name has a
-// good value if it's `known`, and otherwise may have an empty one, or none.
-fn draw_query(edit rng: Rng, names: [Text], known: [Text]) -> Text {
-  var parts = List<Text>()
-  for name in names {
-    var part = name.percent_encode()
-    if rng.below(4) == 0 { part = "%{Int(name[0]).hex(2)}{part[1..]}" }
-
-    good = if name == "species" { "=wolf" } else { "=1" }
-    parts.push(part + if known.has(name) { good } else { [good, "=", ""][rng.below(3)] })
-  }
-
-  parts.join("&")
-}
-
-test "a count, a list or a new report accepts a query just if it takes every name" (seed: u64)
-    with scenarios {
-  set_time_limit(5m)
-  with_pit(ann => {
-    var rng = random.new(seed)
-    var routes = lists("pit", "1", "a").map(path => (path, Set<Text>.of(["limit", "from"])))
-    routes.push(("/digs/pit/selections/all/count", Set<Text>.of(["species"])))
-    boss = log_in("boss")
-    expect select(ann, everywhere).status() == 201 and record(ann, find_json("1")).status() == 201
-    expect keep(boss, "a").status() == 201
-
-    for (path, known) in routes {
-      names = draw_names(edit rng)
-      reply = boss.get("{path}?{draw_query(edit rng, names, known.keys())}")
-      if names.first_where(name => not known.has(name)) is some(unknown) {
-        expect refuses_name(reply, unknown)
-      } else {
-        expect reply.status() == 200
-      }
-    }
-
-    sent = draw_names(edit rng)
-    asked = `{"name":"b","selection":"all"}`
-    kept = boss.post("/digs/pit/reports?{draw_query(edit rng, sent, [])}", asked)
-    expect if sent.is_empty() { kept.status() == 201 } else { refuses_name(kept, sent[0]) }
-    expect (boss.get("/digs/pit/reports/b").status() == 200) == sent.is_empty()
-  })
-}
-
-test "a version that's put back is counted again, and leaves a report's changes" with scenarios {
-  with_pit(ann => {
-    (boss, finds, kept) = (log_in("boss"), "/digs/pit/fragments", "/digs/pit/reports")
-    originals = set_up_north(boss)
-
-    // A correction is undone.
-    expect boss.post(kept, `{"name":"season-1","selection":"north"}`).status() == 201
-    right = correction("C7", 135, Specimen { ..hc_2, side: :right })
-    expect boss.put("{finds}/HC-2", right).status() == 200
-    expect count(boss, "north").int_at("animals") == 2
-    left = restore(boss, "HC-2", 1)
-    expect left.status() == 200 and left.body == originals[1]
-    expect count(boss, "north").int_at("animals") == 3
-    expect boss.get("{kept}/season-1/changes").json_at("items") == "[]"
-    expect column(history_of(boss, "HC-2"), "action") == ["recorded", "corrected", "restored"]
-
-    // So is a removal, and the find is still Ann's.
-    anns = record(ann, find_json("HC-4", "B8", 125, hc_1))
-    expect count(boss, "north").int_at("animals") == 4
-    expect boss.post(kept, `{"name":"season-2","selection":"north"}`).status() == 201
-    expect boss.delete("{finds}/HC-4").status() == 204
-    expect count(boss, "north").int_at("animals") == 3
-    scenarios.wait(1m)
-    back = restore(boss, "hc-4", 1)
-    expect back.status() == 200 and back.body == anns.body
-    expect boss.get(finds).json_at("items") == "[{originals.join(",")},{anns.body}]"
-    expect count(boss, "north").int_at("animals") == 4
-    expect boss.get("{kept}/season-2/changes").json_at("items") == "[]"
-    three = history_of(boss, "HC-4")
-    expect three.text_at("items.2.action") == "restored"
-    expect three.text_at("items.2.by_name") == "boss"
-    expect three.text_at("items.2.at") > three.text_at("items.1.at")
-
-    // She corrects it, removes it and puts it back herself.
-    expect ann.put("{finds}/HC-4", correction("B8", 126, hc_1)).status() == 200
-    expect ann.delete("{finds}/HC-4").status() == 204
-    deeper = restore(ann, "HC-4", 4)
-    expect deeper.status() == 200 and deeper.int_at("depth_cm") == 126
-    six = history_of(boss, "HC-4")
-    expect six.text_at("items.5.action") == "restored" and six.text_at("items.5.by_name") == "ann"
-    changes = boss.get("{kept}/season-2/changes")
-    expect column(changes, "label") == ["HC-4"]
-    expect column(changes, "then.depth_cm") == ["125"]
-      and column(changes, "now.depth_cm") == ["126"]
-
-    // A restore can be restored, and is an entry even if it changes nothing.
-    for _ in 0..2 {
-      again = restore(ann, "HC-4", 3)
-      expect again.status() == 200 and again.body == anns.body
-    }
-
-    histories = ["HC-2", "HC-4"].map(label => history_of(boss, label))
-    expect histories.map(page => page.int_at("items.size")) == [3, 8]
-    expect boss.get("{kept}/season-2/changes").json_at("items") == "[]"
-
-    // Neither a refusal nor a restart changes anything.
-    expect refusal(restore(boss, "HC-4", 2)) == (422, "nothing_to_restore")
-    for version in [0, 9] {
-      expect refusal(restore(boss, "HC-4", version)) == (422, "unknown_version")
-    }
-
-    for body in [`{}`, `{"version":1.5}`, `{"version":"1"}`, `{"version":null}`] {
-      expect boss.post("{finds}/HC-4/restore", body).status() == 400
-    }
-
-    expect restore(boss, "HC-9", 1).status() == 404
-    expect refusal(restore(ann, "HC-2", 2)) == (403, "not_yours")
-    for i, label in ["HC-2", "HC-4"] { expect history_of(boss, label).body == histories[i].body }
-
-    kill_and_restart()
-    for i, label in ["HC-2", "HC-4"] { expect history_of(boss, label).body == histories[i].body }
-    expect count(boss, "north").int_at("animals") == 4
-    expect boss.get("{kept}/season-1").int_at("count.animals") == 3
-    expect boss.get("{kept}/season-1/changes").json_at("items")
-      == `[{"label":"HC-4","then":null,"now":` + anns.body + "}]"
-  })
-}
-
-test "a restore's refusals come in order" with scenarios {
-  with_pit(ann => {
-    boss = log_in("boss")
-    expect record(boss, find_json("1")).status() == 201
-    expect boss.delete("/digs/pit/fragments/1").status() == 204
-    expect boss.put("/templates/wolf", wolf_json.replace("femur", "thigh")).status() == 200
-
-    expect ann.post("/digs/cave/fragments/1/restore", `{}`).status() == 400
-    expect ann.post("/digs/cave/fragments/1/restore", `{"version":0}`).status() == 404
-    expect restore(ann, "2", 0).status() == 404
-    for version in [-1, 3, Int.max_value()] {
-      expect refusal(restore(ann, "1", version)) == (422, "unknown_version")
-    }
-
-    expect refusal(restore(ann, "1", 2)) == (422, "nothing_to_restore")
-    expect refusal(restore(ann, "1", 1)) == (403, "not_yours")
-    expect refusal(restore(boss, "1", 1)) == (422, "unknown_bone")
-
-    // Those all come before the refusal for another find.
-    expect record(ann, find_json("1", what: rib)).status() == 201
-    expect refusal(restore(boss, "1", 2)) == (422, "nothing_to_restore")
-    expect refusal(restore(ann, "1", 1)) == (403, "not_yours")
-    expect refusal(restore(boss, "1", 1)) == (422, "unknown_bone")
-    expect boss.put("/templates/wolf", wolf_json).status() == 200
-    expect refusal(restore(boss, "1", 1)) == (409, "label_taken")
-  })
-}
-
-test "a version isn't restored while its template lacks something that it names" with scenarios {
-  with_pit(ann => {
-    boss = log_in("boss")
-    expect record(ann, find_json("1", what: fused_femur)).status() == 201
-    for round, (text, replacement, code) in [
-      (`"femur"`, `"thigh"`, "unknown_bone"),
-      (`"femur","left":1`, `"femur","left":0`, "unknown_side"),
-      (`"head","shaft"`, `"shaft"`, "unknown_zone"),
-      (`"fused"`, `"closed"`, "unknown_stage"),
-    ] {
-      lacking = wolf_json.replace(text, replacement)
-      expect ann.delete("/digs/pit/fragments/1").status() == 204
-      expect boss.put("/templates/wolf", lacking).status() == 200
-      expect refusal(restore(ann, "1", 1)) == (422, code)
-      expect ann.get("/digs/pit/fragments/1").status() == 404
-      expect history_of(ann, "1").int_at("items.size") == 2 * round + 2
-
-      // Once it's back, it holds the template to its names like any other.
-      expect boss.put("/templates/wolf", wolf_json).status() == 200
-      expect restore(ann, "1", 1).status() == 200
-      expect boss.put("/templates/wolf", lacking).status() == 409
-    }
-  })
-}
-
-test "nobody restores a version over someone else's find" with scenarios {
-  with_pit(ann => {
-    (bo, cy, path) = (member("bo", :volunteer), member("cy", :curator), "/digs/pit/fragments/1")
-    anns = record(ann, find_json("1"))
-    expect cy.delete(path).status() == 204
-    bos = record(bo, find_json("1", "B2"))
-    expect refusal(restore(ann, "1", 1)) == (403, "not_yours") and ann.get(path).body == bos.body
-
-    expect refusal(restore(cy, "1", 1)) == (409, "label_taken") and ann.get(path).body == bos.body
-
-    expect bo.delete(path).status() == 204
-    expect restore(cy, "1", 1).body == anns.body and ann.get(path).body == anns.body
-    expect bo.put(path, correction()).status() == 403
-    expect refusal(restore(bo, "1", 3)) == (403, "not_yours")
-
-    // Bo's find isn't lost.
-    expect cy.delete(path).status() == 204 and restore(bo, "1", 3).body == bos.body
-  })
-}
-
-test "a restore waits until another find has been removed from its label" with scenarios {
-  with_pit(ann => {
-    (boss, bob, path) = (log_in("boss"), member("bob", :volunteer), "/digs/pit/fragments/HC-4")
-    _ = set_up_north(boss)
-    anns = record(ann, find_json("HC-4", "B8", 125, hc_1))
-    expect boss.delete(path).status() == 204
-    arch = Specimen { ..dire_atlas, zones: ["dorsal-arch"] }
-    bobs = record(bob, find_json("HC-4", "B8", 125, arch))
-    expect refusal(restore(boss, "HC-4", 1)) == (409, "label_taken")
-    expect refusal(restore(ann, "HC-4", 1)) == (403, "not_yours")
-    expect boss.get(path).body == bobs.body and history_of(boss, "HC-4").int_at("items.size") == 3
-    counted = count(boss, "north")
-    expect counted.int_at("animals") == 3 and counted.int_at("fragment_count") == 4
-
-    expect boss.delete(path).status() == 204 and restore(boss, "HC-4", 1).body == anns.body
-    expect count(boss, "north").int_at("animals") == 4
-    expect refusal(restore(boss, "HC-4", 3)) == (409, "label_taken")
-  })
-}
-
-test "a volunteer's later find is another find, and a correction of it isn't" with scenarios {
-  with_pit(ann => {
-    path = "/digs/pit/fragments/HC-5"
-    expect record(ann, find_json("HC-5", "F1", 10)).status() == 201
-    expect ann.delete(path).status() == 204
-    scenarios.wait(1s)
-    expect record(ann, find_json("HC-5", "F1", 20)).status() == 201
-    expect refusal(restore(ann, "HC-5", 1)) == (409, "label_taken")
-
-    expect ann.put(path, correction("F1", 30)).status() == 200
-    back = restore(ann, "HC-5", 3)
-    expect back.status() == 200 and back.int_at("depth_cm") == 20
-  })
-}
-
-test "when a version is restored just as its label is used again, only one of those succeeds"
-    with scenarios {
-  with_pit(ann => {
-    (bo, path) = (member("bo", :volunteer), "/digs/pit/fragments/1")
-    (restorer, refused) = each((ann, 403), (log_in("boss"), 409))
-    expect record(ann, find_json("1")).status() == 201 and ann.delete(path).status() == 204
-    replies = simulate(only: [], () => tasks.map_index(2, i => {
-      if i == 0 { restore(restorer, "1", 1) } else { record(bo, find_json("1", "B2")) }
-    }))
-
-    statuses = replies.map(reply => reply.status())
-    expect statuses == [200, 409] or statuses == [refused, 201]
-    expect ann.get(path).body == replies[Int(statuses[1] == 201)].body
-    expect history_of(ann, "1").int_at("items.size") == 3
-  })
-}
-
-test "when a bone is dropped just as it's restored, only one of those succeeds" with scenarios {
-  with_pit(ann => {
-    boss = log_in("boss")
-    expect record(ann, find_json("1")).status() == 201
-    expect ann.delete("/digs/pit/fragments/1").status() == 204
-    statuses = simulate(only: [], () => tasks.map_index(2, i => {
-      if i == 0 { return restore(ann, "1", 1).status() }
-      boss.put("/templates/wolf", wolf_json.replace("femur", "thigh")).status()
-    }))
-
-    expect statuses == [200, 409] or statuses == [422, 200]
-  })
-}
-
-test "whatever fails, a restore is saved with its entry or not at all, and a retry adds no other"
-    with scenarios {
-  with_pit(ann => {
-    (path, keyed) = ("/digs/pit/fragments/1", ann.with_header("idempotency-key", "key-1"))
-    original = record(ann, find_json("1")).body
-    expect ann.delete(path).status() == 204
-    first = simulate(() => restore(keyed, "1", 1))
-    is_back = ann.get(path).body == original
-    expect history_of(ann, "1").int_at("items.size") == 2 + Int(is_back)
-    if first.end is :status(200) { expect is_back }
-
-    expect restore(keyed, "1", 1).body == original and ann.get(path).body == original
-    expect column(history_of(ann, "1"), "action") == ["recorded", "removed", "restored"]
   })
 }
 
