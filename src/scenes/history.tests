@@ -4,8 +4,8 @@ import server/scenarios
 import ../samples { wolf_json }
 import ./north { dire_atlas, hc_1, hc_2, set_up_north }
 import ./steps {
-  column, correction, count, femur, find_json, fused_femur, history_of, kill_and_restart, log_in,
-  member, record, refusal, restore, rib, Specimen, with_pit,
+  column, correction, count, femur, find_json, fused_femur, history_of, keep, kill_and_restart,
+  log_in, member, record, refusal, restore, rib, Specimen, with_pit,
 }
 
 test "a label's history has each accepted change, and outlasts its removal" with scenarios {
@@ -42,6 +42,52 @@ test "a label's history has each accepted change, and outlasts its removal" with
   })
 }
 
+test "a label that's used again goes on with its history, which has nothing that was refused"
+    with scenarios {
+  with_pit(ann => {
+    (boss, path) = (log_in("boss"), "/digs/pit/fragments/HC-3")
+    _ = set_up_north(boss)
+    tailed = Specimen { ..hc_2, zones: ["head", "tail"] }
+    expect boss.put(path, correction(what: tailed)).status() == 422
+    expect ann.delete(path).status() == 403 and boss.delete(path).status() == 204
+    removed = history_of(ann, "hc-3")
+    expect column(removed, "action") == ["recorded", "removed"]
+    expect column(removed, "by_name") == ["boss", "boss"]
+    expect column(removed, "version") == ["1", "2"]
+    expect removed.json_at("items.1.fragment") == "null"
+
+    expect record(ann, find_json("hc-3", "Z1", 5, dire_atlas)).status() == 201
+    reused = history_of(ann, "HC-3")
+    expect reused.int_at("items.2.version") == 3 and reused.text_at("items.2.action") == "recorded"
+    expect reused.text_at("items.2.by_name") == "ann"
+  })
+}
+
+test "an entry names whoever made the change, and its record keeps its author" with scenarios {
+  with_pit(ann => {
+    author = record(ann, find_json("1")).text_at("recorded_by")
+    expect log_in("boss").put("/digs/pit/fragments/1", correction("B7", 120)).status() == 200
+    moved = history_of(ann, "1")
+    expect moved.text_at("items.1.by_name") == "boss"
+    expect moved.text_at("items.1.fragment.recorded_by") == author
+  })
+}
+
+test "a history is listed in pages" with scenarios {
+  with_pit(ann => {
+    path = "/digs/pit/fragments/HC-1"
+    expect record(ann, find_json("HC-1")).status() == 201
+    for depth_cm in [11, 10] {
+      expect ann.put(path, correction("A1", depth_cm)).status() == 200
+    }
+
+    first = ann.get("{path}/history?limit=2")
+    second = ann.get("{path}/history?limit=2&from={first.text_at("next")}")
+    expect column(first, "version") == ["1", "2"] and column(second, "version") == ["3"]
+    expect second.json_at("next") == "null"
+  })
+}
+
 test "whatever fails, a correction and its entry are saved together or not at all" with scenarios {
   with_pit(ann => {
     path = "/digs/pit/fragments/1"
@@ -63,7 +109,7 @@ test "a version that's put back is counted again, and leaves a report's changes"
     originals = set_up_north(boss)
 
     // A correction is undone.
-    expect boss.post(kept, `{"name":"season-1","selection":"north"}`).status() == 201
+    expect keep(boss, "season-1", "north").status() == 201
     right = correction("C7", 135, Specimen { ..hc_2, side: :right })
     expect boss.put("{finds}/HC-2", right).status() == 200
     expect count(boss, "north").int_at("animals") == 2
@@ -76,7 +122,7 @@ test "a version that's put back is counted again, and leaves a report's changes"
     // So is a removal, and the find is still Ann's.
     anns = record(ann, find_json("HC-4", "B8", 125, hc_1))
     expect count(boss, "north").int_at("animals") == 4
-    expect boss.post(kept, `{"name":"season-2","selection":"north"}`).status() == 201
+    expect keep(boss, "season-2", "north").status() == 201
     expect boss.delete("{finds}/HC-4").status() == 204
     expect count(boss, "north").int_at("animals") == 3
     scenarios.wait(1m)
@@ -188,43 +234,31 @@ test "a version isn't restored while its template lacks something that it names"
   })
 }
 
-test "nobody restores a version over someone else's find" with scenarios {
+test "nobody restores a version until another find has been removed from its label" with scenarios {
   with_pit(ann => {
-    (bo, cy, path) = (member("bo", :volunteer), member("cy", :curator), "/digs/pit/fragments/1")
-    anns = record(ann, find_json("1"))
-    expect cy.delete(path).status() == 204
-    bos = record(bo, find_json("1", "B2"))
-    expect refusal(restore(ann, "1", 1)) == (403, "not_yours") and ann.get(path).body == bos.body
-
-    expect refusal(restore(cy, "1", 1)) == (409, "label_taken") and ann.get(path).body == bos.body
-
-    expect bo.delete(path).status() == 204
-    expect restore(cy, "1", 1).body == anns.body and ann.get(path).body == anns.body
-    expect bo.put(path, correction()).status() == 403
-    expect refusal(restore(bo, "1", 3)) == (403, "not_yours")
-
-    // Bo's find isn't lost.
-    expect cy.delete(path).status() == 204 and restore(bo, "1", 3).body == bos.body
-  })
-}
-
-test "a restore waits until another find has been removed from its label" with scenarios {
-  with_pit(ann => {
-    (boss, bob, path) = (log_in("boss"), member("bob", :volunteer), "/digs/pit/fragments/HC-4")
+    (boss, bo, path) = (log_in("boss"), member("bo", :volunteer), "/digs/pit/fragments/HC-4")
+    curator = each(boss, member("cy", :curator))
     _ = set_up_north(boss)
     anns = record(ann, find_json("HC-4", "B8", 125, hc_1))
-    expect boss.delete(path).status() == 204
+    expect curator.delete(path).status() == 204
     arch = Specimen { ..dire_atlas, zones: ["dorsal-arch"] }
-    bobs = record(bob, find_json("HC-4", "B8", 125, arch))
-    expect refusal(restore(boss, "HC-4", 1)) == (409, "label_taken")
-    expect refusal(restore(ann, "HC-4", 1)) == (403, "not_yours")
-    expect boss.get(path).body == bobs.body and history_of(boss, "HC-4").int_at("items.size") == 3
-    counted = count(boss, "north")
+    bos = record(bo, find_json("HC-4", "B8", 125, arch))
+    expect refusal(restore(ann, "HC-4", 1)) == (403, "not_yours") and ann.get(path).body == bos.body
+    expect refusal(restore(curator, "HC-4", 1)) == (409, "label_taken")
+    expect ann.get(path).body == bos.body and history_of(ann, "HC-4").int_at("items.size") == 3
+    counted = count(ann, "north")
     expect counted.int_at("animals") == 3 and counted.int_at("fragment_count") == 4
 
-    expect boss.delete(path).status() == 204 and restore(boss, "HC-4", 1).body == anns.body
-    expect count(boss, "north").int_at("animals") == 4
-    expect refusal(restore(boss, "HC-4", 3)) == (409, "label_taken")
+    // Once Bo's find is removed, Ann's can come back, and then it's his that has to wait.
+    expect each(bo, curator).delete(path).status() == 204
+    expect restore(curator, "HC-4", 1).body == anns.body and ann.get(path).body == anns.body
+    expect count(ann, "north").int_at("animals") == 4
+    expect bo.put(path, correction()).status() == 403
+    expect refusal(restore(bo, "HC-4", 3)) == (403, "not_yours")
+    expect refusal(restore(curator, "HC-4", 3)) == (409, "label_taken")
+
+    // Bo's find isn't lost.
+    expect curator.delete(path).status() == 204 and restore(bo, "HC-4", 3).body == bos.body
   })
 }
 

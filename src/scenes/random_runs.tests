@@ -9,11 +9,9 @@ import ../notebook {
 }
 import ../pieces
 import ../samples { wolf_json }
-import ./steps { find_json, kill_and_restart, log_in, member, Specimen }
+import ./steps { find_json, kill_and_restart, log_in, member, ReportBody, Specimen }
 
-data SentSelection is json.Json { name: Text, areas: List<Area>, combines: List<Text> }
-
-data SentReport is json.Json { name: Text, selection: Text, species: Text? }
+data SelectionBody is json.Json { name: Text, areas: List<Area>, combines: List<Text> }
 
 // Returns the body that records an entry, or with no label the one that corrects it.
 fn entry_json(label: Str?, entry: Entry) -> Text {
@@ -217,7 +215,7 @@ test "selections and their combinations are listed and counted as in a notebook"
       for name in ["a", "b", "c", "d"] {
         areas = List.filled_by(1 + rng.below(2), _ => draw_area(edit rng))
         combines = saved.keys().filter(_ => rng.below(3) > 0)
-        body = json.encode(SentSelection { name, areas, combines })
+        body = json.encode(SelectionBody { name, areas, combines })
         expect ann.post("/digs/{dig}/selections", body).status() == 201
         saved[name] = areas.flat_map(notebook.places_in) + combines.flat_map(other => saved[other])
 
@@ -246,10 +244,10 @@ test "histories and reports are as in a notebook, and in copies of it" (seed: u6
       dig = dig_names[Int(rng.below(4) == 0)]
       areas = List.filled_by(3, _ => draw_area(edit rng))
       species: Text? = species_names.get(rng.below(4))
-      selection = json.encode(SentSelection { name, areas, combines: [] })
+      selection = json.encode(SelectionBody { name, areas, combines: [] })
       expect ann.post("/digs/{dig}/selections", selection).status() == 201
       reply =
-        boss.post("/digs/{dig}/reports", json.encode(SentReport { name, selection: name, species }))
+        boss.post("/digs/{dig}/reports", json.encode(ReportBody { name, selection: name, species }))
       places = areas.flat_map(notebook.places_in)
       kept.push(
         (

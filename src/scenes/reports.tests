@@ -2,13 +2,41 @@
 import json
 import random
 import tasks
-import server/scenarios
+import server/scenarios { Reply, TestClient }
 import ../samples { wolf_json }
 import ../skeleton { Side }
 import ./north { dire_atlas, dire_wolf, hc_1, hc_2, north_count, set_up_north }
 import ./steps {
   column, correction, count, everywhere, femur, find_json, history_of, keep, kill_and_restart,
-  log_in, member, record, select, Specimen, with_pit,
+  log_in, member, record, refusal, select, Specimen, with_pit,
+}
+
+const finds = "/digs/pit/fragments"
+const season = "/digs/pit/reports/season-1"
+
+// Runs a scene in which "north" has been kept as "season-1". It's given Ann, Boss, the three
+// records that were counted, and the reply that kept them.
+fn with_season(scene: fn(TestClient, TestClient, [Text], Reply)) {
+  with_pit(ann => {
+    boss = log_in("boss")
+    originals = set_up_north(boss)
+    kept = keep(boss, "season-1", "north")
+    expect kept.status() == 201 and kept.json_at("count") == north_count
+    scene(ann, boss, originals, kept)
+  })
+}
+
+// Corrects HC-2 to a right femur, and removes HC-3. Returns the corrected record.
+fn correct_and_remove(boss: TestClient) -> Text {
+  right = boss.put("{finds}/HC-2", correction("C7", 135, Specimen { ..hc_2, side: :right }))
+  expect boss.delete("{finds}/HC-3").status() == 204
+  right.body
+}
+
+fn drop_what_hc_3_named(boss: TestClient) {
+  unfused = `{"name":"unfused","youngest":"pup","oldest":"yearling"},`
+  edited = dire_wolf.replace(`,"knee"`, "").replace(unfused, "")
+  expect boss.put("/templates/dire-wolf", edited).status() == 200
 }
 
 test "a report keeps a selection's count, or that of one species" with scenarios {
@@ -16,7 +44,7 @@ test "a report keeps a selection's count, or that of one species" with scenarios
     boss = log_in("boss")
     expect boss.put("/templates/coyote", wolf_json).status() == 201
     expect select(ann, everywhere).status() == 201 and record(ann, find_json("1")).status() == 201
-    (whole, coyotes) = (keep(boss, "whole"), keep(boss, "coyotes", `,"species":"coyote"`))
+    (whole, coyotes) = (keep(boss, "whole"), keep(boss, "coyotes", species: "coyote"))
     kept = `"kept_by":` + whole.json_at("kept_by") + `,"kept_at":` + whole.json_at("kept_at")
     expect whole.status() == 201
     expect whole.body
@@ -95,101 +123,15 @@ test "a report is of one moment, while others record, remove and revise" with sc
   })
 }
 
-test "README.md's count stays checkable, whatever happens after it's published" with scenarios {
-  with_pit(ann => {
-    (boss, season, finds) = (log_in("boss"), "/digs/pit/reports/season-1", "/digs/pit/fragments")
-    originals = set_up_north(boss)
-
-    // It's kept once, by a curator.
-    asked = `{"name":"season-1","selection":"north"}`
-    kept = boss.post("/digs/pit/reports", asked)
-    expect kept.status() == 201 and kept.json_at("count") == north_count
-    other = asked.replace("season-1", "season-2")
-    expect ann.post("/digs/pit/reports", other).status() == 403
-    for (body, status, code) in [
-      (copy asked, 409, "name_taken"),
-      (other.replace("north", "south"), 422, "unknown_selection"),
-      (other.replace("}", `,"species":"cat"}`), 422, "unknown_species"),
-    ] {
-      refused = boss.post("/digs/pit/reports", body)
-      expect refused.status() == status and refused.text_at("error") == code
-    }
+test "only a curator keeps a report, under a new name and of something that exists" with scenarios {
+  with_season((ann, boss, _, _) => {
+    expect keep(ann, "season-2", "north").status() == 403
+    expect refusal(keep(boss, "season-1", "north")) == (409, "name_taken")
+    expect refusal(keep(boss, "season-2", "south")) == (422, "unknown_selection")
+    expect refusal(keep(boss, "season-2", "north", "cat")) == (422, "unknown_species")
 
     listed = ann.get("/digs/pit/reports")
     expect column(listed, "name") == ["season-1"] and listed.int_at("items.0.animals") == 3
-    expect ann.get("{season}/changes").body == `{"items":[],"next":null,"revised":[]}`
-
-    // A correction and a removal lower the count, but not the report's.
-    right = boss.put("{finds}/HC-2", correction("C7", 135, Specimen { ..hc_2, side: :right }))
-    expect boss.delete("{finds}/HC-3").status() == 204
-      and count(ann, "north").int_at("animals") == 1
-    expect ann.get(season).body == kept.body
-    expect ann.get("{season}/fragments").json_at("items") == "[{originals.join(",")}]"
-    expect ann.get("{season}/changes").json_at("items")
-      == `[{"label":"HC-2","then":`
-        + originals[1]
-        + `,"now":`
-        + right.body
-        + "},"
-        + `{"label":"HC-3","then":`
-        + originals[2]
-        + `,"now":null}]`
-
-    // The history has them, and nothing that was refused.
-    removed = history_of(ann, "hc-3")
-    expect column(removed, "action") == ["recorded", "removed"]
-    expect column(removed, "by_name") == ["boss", "boss"]
-      and column(removed, "version") == ["1", "2"]
-    expect removed.json_at("items.1.fragment") == "null"
-    expect boss.put("{finds}/HC-2", correction(what: Specimen { ..hc_2, zones: ["head", "tail"] }))
-        .status()
-      == 422
-    expect ann.delete("{finds}/HC-2").status() == 403
-    expect history_of(ann, "HC-2").int_at("items.size") == 2
-    expect history_of(ann, "HC-9").status() == 404
-
-    // Past records don't block a revision, and keep what it drops.
-    used = ann.get("/templates/dire-wolf").body
-    unfused = `{"name":"unfused","youngest":"pup","oldest":"yearling"},`
-    revised = dire_wolf.replace(`,"knee"`, "").replace(unfused, "")
-    expect boss.put("/templates/dire-wolf", revised).status() == 200
-    expect ann.get("{season}/templates/dire-wolf").body == used
-    expect ann.get("{season}/templates/wolf").status() == 404
-    expect history_of(ann, "HC-3").json_at("items.0.fragment") == originals[2]
-    expect ann.get("{season}/fragments").json_at("items.2") == originals[2]
-
-    // A label is used again, and a new find is moved into the areas.
-    atlas = record(ann, find_json("hc-3", "Z1", 5, dire_atlas))
-    reused = history_of(ann, "HC-3")
-    expect reused.int_at("items.2.version") == 3 and reused.text_at("items.2.action") == "recorded"
-    expect reused.text_at("items.2.by_name") == "ann"
-    expect record(ann, find_json("HC-4", "Z1", 5, dire_atlas)).status() == 201
-    changes = ann.get("{season}/changes")
-    expect column(changes, "label") == ["HC-2", "HC-3"]
-    expect changes.json_at("items.1.then") == originals[2]
-      and changes.json_at("items.1.now") == atlas.body
-    expect boss.put("{finds}/HC-4", correction("B7", 120, dire_atlas)).status() == 200
-    expect ann.get("{season}/changes").json_at("items.2.then") == "null"
-    moved = history_of(ann, "HC-4")
-    expect moved.text_at("items.1.by_name") == "boss"
-    expect moved.text_at("items.1.fragment.recorded_by") == atlas.text_at("recorded_by")
-
-    // A record that's put back as it was is no longer a change.
-    expect boss.put("{finds}/HC-1", correction("B7", 121, hc_1)).status() == 200
-    expect column(ann.get("{season}/changes"), "label") == ["HC-1", "HC-2", "HC-3", "HC-4"]
-    expect boss.put("{finds}/HC-1", correction("B7", 120, hc_1)).status() == 200
-    expect column(ann.get("{season}/changes"), "label") == ["HC-2", "HC-3", "HC-4"]
-    first = ann.get("{finds}/HC-1/history?limit=2")
-    second = ann.get("{finds}/HC-1/history?limit=2&from={first.text_at("next")}")
-    expect column(first, "version") == ["1", "2"] and column(second, "version") == ["3"]
-    expect second.json_at("next") == "null"
-
-    // The report outlasts its selection, and a restart.
-    expect boss.delete("/digs/pit/selections/north").status() == 204
-    expect select(boss, `{"name":"north","areas":[{"from":"Z1"}]}`).status() == 201
-    kill_and_restart()
-    expect ann.get(season).body == kept.body
-    expect column(ann.get("{season}/changes"), "label") == ["HC-2", "HC-3", "HC-4"]
     for part in ["fragments", "changes", "templates/dire-wolf"] {
       expect ann.get("/digs/pit/reports/season-2/{part}").status() == 404
       expect ann.get("/digs/cave/reports/season-1/{part}").status() == 404
@@ -197,13 +139,79 @@ test "README.md's count stays checkable, whatever happens after it's published" 
   })
 }
 
+test "a correction and a removal lower the count, but not a report's" with scenarios {
+  with_season((ann, boss, originals, kept) => {
+    expect ann.get("{season}/changes").body == `{"items":[],"next":null,"revised":[]}`
+    right = correct_and_remove(boss)
+    expect count(ann, "north").int_at("animals") == 1 and ann.get(season).body == kept.body
+    expect ann.get("{season}/fragments").json_at("items") == "[{originals.join(",")}]"
+
+    corrected = `{"label":"HC-2","then":` + originals[1] + `,"now":` + right + "}"
+    removed = `{"label":"HC-3","then":` + originals[2] + `,"now":null}`
+    expect ann.get("{season}/changes").json_at("items") == "[{corrected},{removed}]"
+  })
+}
+
+test "past records don't block an edit of their template, and keep what it drops" with scenarios {
+  with_season((ann, boss, originals, _) => {
+    _ = correct_and_remove(boss)
+    used = ann.get("/templates/dire-wolf").body
+    drop_what_hc_3_named(boss)
+    expect ann.get("{season}/templates/dire-wolf").body == used
+    expect ann.get("{season}/templates/wolf").status() == 404
+    expect history_of(ann, "HC-3").json_at("items.0.fragment") == originals[2]
+    expect ann.get("{season}/fragments").json_at("items.2") == originals[2]
+  })
+}
+
+test "a report's changes have a label that's used again, and a find that's moved into its areas"
+    with scenarios {
+  with_season((ann, boss, originals, _) => {
+    _ = correct_and_remove(boss)
+    atlas = record(ann, find_json("hc-3", "Z1", 5, dire_atlas))
+    expect record(ann, find_json("HC-4", "Z1", 5, dire_atlas)).status() == 201
+    changes = ann.get("{season}/changes")
+    expect column(changes, "label") == ["HC-2", "HC-3"]
+    expect changes.json_at("items.1.then") == originals[2]
+    expect changes.json_at("items.1.now") == atlas.body
+
+    expect boss.put("{finds}/HC-4", correction("B7", 120, dire_atlas)).status() == 200
+    later = ann.get("{season}/changes")
+    expect column(later, "label") == ["HC-2", "HC-3", "HC-4"]
+    expect later.json_at("items.2.then") == "null"
+  })
+}
+
+test "a record that's corrected back to what it was is no longer a change" with scenarios {
+  with_season((ann, boss, _, _) => {
+    _ = correct_and_remove(boss)
+    expect boss.put("{finds}/HC-1", correction("B7", 121, hc_1)).status() == 200
+    expect column(ann.get("{season}/changes"), "label") == ["HC-1", "HC-2", "HC-3"]
+    expect boss.put("{finds}/HC-1", correction("B7", 120, hc_1)).status() == 200
+    expect column(ann.get("{season}/changes"), "label") == ["HC-2", "HC-3"]
+  })
+}
+
+test "a report outlasts its records, its template, its selection and a restart" with scenarios {
+  with_season((ann, boss, _, kept) => {
+    _ = correct_and_remove(boss)
+    drop_what_hc_3_named(boss)
+    expect record(ann, find_json("HC-4", "B7", 120, dire_atlas)).status() == 201
+    expect boss.delete("/digs/pit/selections/north").status() == 204
+    expect select(boss, `{"name":"north","areas":[{"from":"Z1"}]}`).status() == 201
+    kill_and_restart()
+    expect ann.get(season).body == kept.body
+    expect column(ann.get("{season}/changes"), "label") == ["HC-2", "HC-3", "HC-4"]
+  })
+}
+
 test "a report's changes name the species whose template is no longer the one that it used"
     with scenarios {
   with_pit(ann => {
-    (boss, season) = (log_in("boss"), "/digs/pit/reports/season-1")
+    boss = log_in("boss")
     _ = set_up_north(boss)
     expect record(ann, find_json("HC-4", "B8", 125, hc_1)).status() == 201
-    kept = boss.post("/digs/pit/reports", `{"name":"season-1","selection":"north"}`)
+    kept = keep(boss, "season-1", "north")
     expect kept.int_at("count.animals") == 4
     expect ann.get("{season}/changes").json_at("revised") == "[]"
 

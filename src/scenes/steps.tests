@@ -120,9 +120,10 @@ pub fn count(client: TestClient, selection: Str) -> Reply {
   client.get("/digs/pit/selections/{selection}/count")
 }
 
-// Asks for a report of the selection "all". `more` is any further fields.
-pub fn keep(by: TestClient, name: Str, more: Str = "") -> Reply {
-  by.post("/digs/pit/reports", "\{\"name\":\"{name}\",\"selection\":\"all\"{more}}")
+pub data ReportBody is Json { name: Text, selection: Text, species: Text? }
+
+pub fn keep(by: TestClient, name: Str, selection: Str = "all", species: Str? = none) -> Reply {
+  by.post("/digs/pit/reports", json.encode(ReportBody { name, selection, species }))
 }
 
 // ## Lists and replies
