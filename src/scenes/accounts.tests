@@ -7,8 +7,8 @@ import ../main { with_server }
 import ../notebook
 import ../samples { wolf_json }
 import ./steps {
-  column, find_json, log_in, member, member_ids, record, set_role, set_role_by_id, sign_up,
-  with_pit,
+  column, find_json, kill_and_restart, log_in, member, member_ids, record, set_role, set_role_by_id,
+  sign_up, with_pit,
 }
 
 fn restart_naming(admin: Str) {
@@ -137,5 +137,15 @@ test "a new password replaces the old one" with scenarios {
     expect ann.put("/me/password", change).status() == 200
     expect anonymous().post("/login", "name=ann&password=ann+password", :form).status() == 401
     expect anonymous().post("/login", "name=ann&password=something+else", :form).status() == 200
+  })
+}
+
+test "logging out ends only that token, even after a restart" with scenarios {
+  with_server(() => {
+    (first, second) = (log_in("boss"), log_in("boss"))
+    expect second.post("/logout", "").status() == 204
+    expect second.get("/digs").status() == 401 and first.get("/digs").status() == 200
+    kill_and_restart()
+    expect second.get("/digs").status() == 401 and first.get("/digs").status() == 200
   })
 }

@@ -2,6 +2,7 @@
 import tasks
 import server/scenarios
 import ../samples { wolf_json }
+import ./den { with_den }
 import ./steps {
   count, everywhere, femur, find_json, fused_femur, kill_and_restart, log_in, record, rib, select,
   Specimen, with_pit,
@@ -93,5 +94,13 @@ test "a count includes every find that was acknowledged before it, while others 
     }))
 
     for i, animals in counts.sorted() { expect i < animals <= 3 }
+  })
+}
+
+test "a piece that overlaps both a cub's and an adult's isn't counted as a third animal"
+    with scenarios {
+  with_den(boss => {
+    counted = boss.get("/digs/den/selections/all/count")
+    expect counted.int_at("animals") == 2 and counted.int_at("fragment_count") == 3
   })
 }

@@ -1,10 +1,12 @@
 // Opening a dig, and recording, correcting and removing its fragments.
+import json
 import tasks
 import server/scenarios { Reply, TestClient }
 import ../main { with_server }
+import ./den { fox_femur, with_den }
 import ./steps {
-  correction, femur, find_json, fused_femur, history_of, log_in, member, record, rib, Specimen,
-  with_pit,
+  correction, femur, find_json, fused_femur, history_of, log_in, member, record, refusal, rib,
+  Specimen, with_pit,
 }
 
 fn record_with_key(client: TestClient, i: Int) -> Reply {
@@ -114,5 +116,33 @@ test "a record is corrected or removed by its author or a curator" with scenario
 
     expect record(ann, find_json("HC-1")).status() == 201
     expect boss.delete(path).status() == 204 and boss.delete(path).status() == 404
+  })
+}
+
+test "nothing is found under a dig that doesn't exist" with scenarios {
+  with_den(boss => {
+    expect boss.post("/digs/den/reports", `{"name":"one","selection":"all"}`).status() == 201
+    for reply in [
+      boss.get("/digs/cave/fragments/F-1"),
+      boss.put("/digs/cave/fragments/F-1", correction(what: fox_femur)),
+      boss.delete("/digs/cave/fragments/F-1"),
+      boss.get("/digs/cave/selections/all"),
+      boss.get("/digs/cave/selections/all/count"),
+      boss.get("/digs/cave/reports/one"),
+    ] {
+      expect refusal(reply) == (404, "not_found")
+    }
+  })
+}
+
+test "a label or a dig's name has at most 64 letters" with scenarios {
+  with_den(boss => {
+    (longest, too_long, path) = ("a".repeat(64), "a".repeat(65), "/digs/den/fragments")
+    expect boss.post(path, find_json(too_long, what: fox_femur)).status() == 400
+    recorded = boss.post(path, find_json(longest, what: fox_femur))
+    expect recorded.status() == 201 and recorded.text_at("label") == "A".repeat(64)
+
+    expect boss.post("/digs", json.object().put("name", too_long).finish()).status() == 400
+    expect boss.post("/digs", json.object().put("name", longest).finish()).status() == 201
   })
 }

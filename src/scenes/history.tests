@@ -2,6 +2,7 @@
 import tasks
 import server/scenarios
 import ../samples { wolf_json }
+import ./den { fox_femur, with_den }
 import ./north { dire_atlas, hc_1, hc_2, set_up_north }
 import ./steps {
   column, correction, count, femur, find_json, fused_femur, history_of, keep, kill_and_restart,
@@ -321,5 +322,26 @@ test "whatever fails, a restore is saved with its entry or not at all, and a ret
 
     expect restore(keyed, "1", 1).body == original and ann.get(path).body == original
     expect column(history_of(ann, "1"), "action") == ["recorded", "removed", "restored"]
+  })
+}
+
+test "zones in another order are a change, which a version of 1.0 undoes" with scenarios {
+  with_den(boss => {
+    (path, changes) = ("/digs/den/fragments/F-3", "/digs/den/reports/one/changes")
+    expect boss.post("/digs/den/reports", `{"name":"one","selection":"all"}`).status() == 201
+    reordered = Specimen { ..fox_femur, zones: ["shaft", "head"] }
+    expect boss.put(path, correction(what: reordered)).status() == 200
+    expect boss.get("/digs/den/selections/all/count").int_at("animals") == 2
+    changed = boss.get(changes)
+    expect column(changed, "label") == ["F-3"] and changed.json_at("revised") == "[]"
+
+    for body in [`{"version":1.00}`, `{"version":1e0}`] {
+      expect boss.post("{path}/restore", body).status() == 400
+    }
+
+    back = boss.post("{path}/restore", `{"version":1.0}`)
+    expect back.status() == 200 and back.json_at("zones") == `["head","shaft"]`
+    expect boss.get("{path}/history").int_at("items.size") == 3
+    expect boss.get(changes).json_at("items") == "[]"
   })
 }

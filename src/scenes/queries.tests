@@ -1,6 +1,7 @@
 // The names and values that a query may have.
 import random { Rng }
-import server/scenarios { Reply }
+import server/scenarios { anonymous, Reply }
+import ./den { with_den }
 import ./north { north_count, set_up_north }
 import ./steps { column, everywhere, find_json, keep, lists, log_in, record, select, with_pit }
 
@@ -85,5 +86,37 @@ test "a count, a list or a new report accepts a query just if it takes every nam
     kept = boss.post("/digs/pit/reports?{draw_query(edit rng, sent, [])}", asked)
     expect if sent.is_empty() { kept.status() == 201 } else { refuses_name(kept, sent[0]) }
     expect (boss.get("/digs/pit/reports/b").status() == 200) == sent.is_empty()
+  })
+}
+
+test "a limit is 1 to 1,000, a strange cursor is the first page, and a count takes one species"
+    with scenarios {
+  with_den(boss => {
+    for limit in ["0", "1001", ""] {
+      expect boss.get("/digs/den/fragments?limit={limit}").status() == 400
+    }
+
+    for query in ["limit=1000", "from=zzz"] {
+      page = boss.get("/digs/den/fragments?{query}")
+      expect column(page, "label") == ["F-1", "F-2", "F-3"] and page.json_at("next") == "null"
+    }
+
+    expect boss.get("/digs/den/selections/all/count?species=fox&species=cat").status() == 400
+  })
+}
+
+test "a query is checked after its caller, and before its dig" with scenarios {
+  with_den(boss => {
+    expect boss.get("/digs/cave/fragments").status() == 404
+    refused = boss.get("/digs/cave/fragments?x=1&y=2")
+    expect refused.status() == 400 and refused.text_at("field") == "x"
+    expect anonymous().get("/digs/cave/fragments?x=1&y=2").status() == 401
+  })
+}
+
+test "reading a report ignores its query" with scenarios {
+  with_den(boss => {
+    kept = boss.post("/digs/den/reports", `{"name":"one","selection":"all"}`)
+    expect kept.status() == 201 and boss.get("/digs/den/reports/one?species=cat").body == kept.body
   })
 }
