@@ -1,16 +1,14 @@
 #!/usr/bin/env python3
 # Fills a small server with finds. A removal adds to the history, but has to work even then.
 import itertools
-import os
 
-from largest import LOGIN, Client, find, start, template
+from harness import Client, Server
+from large_inputs import find, template
 
 
 def main():
-    os.environ["STET_MEMORY"] = "96M"
-    server = start()
-    try:
-        client = Client(Client().call(200, "POST", "/login", LOGIN)["token"])
+    with Server(STET_MEMORY="96M") as server:
+        client = Client(server.token)
         client.call(201, "PUT", "/templates/beast", template(midline=0))
         client.call(201, "POST", "/digs", {"name": "pit"})
         joined = Client().call(200, "POST", "/join", {"name": "ann", "password": "ann password"})
@@ -24,8 +22,6 @@ def main():
         assert status == 507 and i > 100, (status, i)
         for i in range(100):
             ann.call(204, "DELETE", f"/digs/pit/fragments/hc-{i}")
-    finally:
-        server.kill()
 
 
 if __name__ == "__main__":

@@ -5,7 +5,8 @@ import json
 import multiprocessing
 import time
 
-from largest import AGES, FRAGMENTS, LOGIN, MAX_FRAGMENTS, STAGES, WRITERS, Client, longest, start, timed
+from harness import Client, Server, timed
+from large_inputs import AGES, FRAGMENTS, IS_FULL, STAGES, WRITERS, longest, start_recording
 
 BONE, ZONE = longest("bone", 0), longest("zone", 0)
 TEMPLATE = {"ages": AGES, "bones": [{"name": BONE, "left": 1, "zones": [ZONE], "stages": STAGES[:12]}]}
@@ -23,12 +24,6 @@ def find(i):
     }
 
 
-def record_share(token, writer):
-    client = Client(token)
-    for i in range(writer, FRAGMENTS, WRITERS):
-        client.call(201, "POST", "/digs/pit/fragments", {"label": longest("hc", i), **find(i)})
-
-
 def keep_while_correcting(token, pool, name):
     """Returns the report. Each correction leaves the record as it was."""
     asked = {"name": name, "selection": name}
@@ -42,18 +37,9 @@ def keep_while_correcting(token, pool, name):
     return keeping.get()
 
 
-def count_items(client, path):
-    found, cursor = 0, ""
-    while cursor is not None:
-        page = client.call(200, "GET", f"{path}?limit=1000&from={cursor}")
-        found, cursor = found + len(page["items"]), page["next"]
-    return found
-
-
 def main():
-    server = start()
-    try:
-        token = Client().call(200, "POST", "/login", LOGIN)["token"]
+    with Server() as server:
+        token = server.token
         client = Client(token)
         client.call(201, "POST", "/digs", {"name": "pit"})
         for name, to in [("most", "A1"), ("all", "A2")]:
@@ -61,20 +47,18 @@ def main():
         for species in range(SPECIES):
             client.call(201, "PUT", f"/templates/{longest('kind', species)}", TEMPLATE)
         with multiprocessing.Pool(WRITERS) as pool:
-            pool.starmap(record_share, [(token, writer) for writer in range(WRITERS)])
+            start_recording(pool, token, find).get()
             report = keep_while_correcting(token, pool, "most")
 
         size = len(json.dumps(report["count"], separators=(",", ":")))
         print(f"its count has {size} bytes", flush=True)
         assert report["count"]["animals"] == IN_FIRST_SQUARE * 80
-        if FRAGMENTS == MAX_FRAGMENTS:
+        if IS_FULL:
             assert size > 58_000_000
             refused = timed(token, 413, "POST", "/digs/pit/reports", {"name": "all", "selection": "all"})
             assert refused["error"] == "report_too_large"
 
-        server.kill()
-        server.wait()
-        server = start()
+        server.kill_and_restart()
         path = "/digs/pit/reports"
         assert [item["name"] for item in timed(token, 200, "GET", path)["items"]] == ["most"]
         assert timed(token, 200, "GET", f"{path}/most") == report
@@ -84,9 +68,7 @@ def main():
         for kind in kinds:
             client.call(200, "PUT", f"/templates/{kind}", {**TEMPLATE, "bones": [{**TEMPLATE["bones"][0], "left": 2}]})
         assert timed(token, 200, "GET", f"{path}/most/changes")["revised"] == kinds[:IN_FIRST_SQUARE]
-        assert count_items(Client(token), f"{path}/most/fragments") == IN_FIRST_SQUARE * 80
-    finally:
-        server.kill()
+        assert sum(1 for _ in client.each_item(f"{path}/most/fragments", limit=1_000)) == IN_FIRST_SQUARE * 80
 
 
 if __name__ == "__main__":

@@ -1,92 +1,10 @@
 #!/usr/bin/env python3
 # Sends the largest inputs through the built server, kills it, and checks that the count survives.
-# It needs the program's path in PROGRAM and a free port in PORT. FRAGMENTS says how many to record.
-import http.client
-import json
 import multiprocessing
-import os
-import socket
-import subprocess
 import time
 
-PORT = int(os.environ["PORT"])
-FRAGMENTS = int(os.environ.get("FRAGMENTS", 4_800))
-MAX_FRAGMENTS = 500_000
-WRITERS = 16
-LOGIN = {"name": "boss", "password": "a long password"}
-
-
-def longest(kind, number):
-    """Returns a name of 64 bytes, which differs from the others only at its end."""
-    return f"{kind}-{number:06}".rjust(64, "x")
-
-
-AGES = [longest("age", i) for i in range(12)]
-ZONES = [longest("zone", i) for i in range(32)]
-STAGES = [
-    {"name": longest("stage", i), "youngest": AGES[i % 12], "oldest": AGES[i % 12]} for i in range(16)
-]
-BONES = [longest("bone", i) for i in range(400)]
-
-
-def template(midline):
-    bone = {"left": 1, "right": 1, "midline": midline, "zones": ZONES, "stages": STAGES}
-    return {"ages": AGES, "bones": [{"name": name, **bone} for name in BONES]}
-
-
-def find(i):
-    """Returns a whole left bone. Each 4,800 in a row are one side of an animal of each age."""
-    return {
-        "species": "beast", "square": "A1000", "depth_cm": 5, "side": "left", "zones": ZONES,
-        "bone": BONES[i % 400], "stage": STAGES[i // 400 % 12]["name"],
-    }
-
-
-class Client:
-    def __init__(self, token="", if_match=""):
-        self.connection = http.client.HTTPConnection("127.0.0.1", PORT, timeout=120)
-        self.headers = {"Content-Type": "application/json"}
-        if token:
-            self.headers["Authorization"] = f"Bearer {token}"
-        if if_match:
-            self.headers["If-Match"] = if_match
-
-    def send(self, method, path, body=None):
-        self.connection.request(method, path, body and json.dumps(body).encode(), self.headers)
-        response = self.connection.getresponse()
-        self.etag = response.getheader("ETag")
-        return response.status, response.read()
-
-    def call(self, expected, method, path, body=None):
-        status, text = self.send(method, path, body)
-        assert status == expected, (method, path, status, text[:300])
-        return json.loads(text) if text else None
-
-
-def timed(token, status, method, path, body=None, if_match=""):
-    began = time.monotonic()
-    reply = Client(token, if_match).call(status, method, path, body)
-    print(f"{time.monotonic() - began:6.2f} s  {method} {path}", flush=True)
-    return reply
-
-
-def start():
-    settings = {**os.environ, "ADMIN_NAME": LOGIN["name"], "ADMIN_PASSWORD": LOGIN["password"]}
-    with open("server.log", "a") as log:
-        server = subprocess.Popen([os.environ["PROGRAM"]], env=settings, stdout=log, stderr=log)
-    while server.poll() is None:
-        try:
-            socket.create_connection(("127.0.0.1", PORT)).close()
-            return server
-        except ConnectionRefusedError:
-            time.sleep(0.05)
-    raise AssertionError("the server didn't start")
-
-
-def record_share(token, writer):
-    client = Client(token)
-    for i in range(writer, FRAGMENTS, WRITERS):
-        client.call(201, "POST", "/digs/pit/fragments", {"label": longest("hc", i), **find(i)})
+from harness import Client, Server, timed
+from large_inputs import FRAGMENTS, IS_FULL, WRITERS, find, longest, start_recording, template
 
 
 def check_count(token):
@@ -113,13 +31,14 @@ def check_many_species(token):
         client.call(204, "DELETE", f"/digs/zoo/fragments/{kind}")
     timed(token, 200, "PUT", "/templates/kind-0", template(midline=1))
     assert timed(token, 200, "GET", "/digs/zoo/reports/all/templates/kind-0") == template(midline=0)
-    revised = kinds if FRAGMENTS == MAX_FRAGMENTS else kinds[:3]
+    revised = kinds if IS_FULL else kinds[:3]
     for kind in revised[1:]:
         client.call(200, "PUT", f"/templates/{kind}", template(midline=1))
     assert timed(token, 200, "GET", "/digs/zoo/reports/all/changes")["revised"] == sorted(revised)
 
 
-def check_reports(token):
+def check_reports(token, i):
+    """Returns a report of the whole dig. The find numbered i is then removed and recorded again."""
     path = "/digs/pit/reports"
     report = timed(token, 201, "POST", path, {"name": "all", "selection": "all"})
     assert report["count"] == Client(token).call(200, "GET", "/digs/pit/selections/all/count")
@@ -128,33 +47,42 @@ def check_reports(token):
     assert timed(token, 200, "GET", f"{path}/empty/fragments")["items"] == []
 
     # Past records take none of the room for fragments, so this works on a full server too.
-    label = longest("hc", FRAGMENTS - 1)
+    label = longest("hc", i)
     Client(token).call(204, "DELETE", f"/digs/pit/fragments/{label}")
-    Client(token).call(201, "POST", "/digs/pit/fragments", {"label": label, **find(FRAGMENTS - 1)})
+    Client(token).call(201, "POST", "/digs/pit/fragments", {"label": label, **find(i)})
     assert len(timed(token, 200, "GET", f"{path}/all/changes")["items"]) == 1
     assert len(timed(token, 200, "GET", f"/digs/pit/fragments/{label}/history")["items"]) == 3
     return report
 
 
-def check_restores(token):
-    """Puts back the record that check_reports removed, then one that needs no room, and one that does."""
-    path = f"/digs/pit/fragments/{longest('hc', FRAGMENTS - 1)}"
+def check_restores(token, i):
+    """Removes the find numbered i, which has to be as it was recorded, and puts it back."""
+    client, label = Client(token), longest("hc", i)
+    path, spare = f"/digs/pit/fragments/{label}", "/digs/annex/fragments/spare"
+    client.call(201, "POST", "/digs/pit/reports", {"name": "before-restores", "selection": "all"})
+    client.call(204, "DELETE", path)
+
+    # Even a full server has room for one now, so another dig gets a record to restore at the end.
+    client.call(201, "POST", "/digs", {"name": "annex"})
+    client.call(201, "POST", "/digs/annex/fragments", {"label": "spare", **find(0)})
+    client.call(204, "DELETE", spare)
+
+    client.call(201, "POST", "/digs/pit/fragments", {"label": label, **find(i)})
     assert timed(token, 409, "POST", f"{path}/restore", {"version": 1})["error"] == "label_taken"
-    Client(token).call(204, "DELETE", path)
+    client.call(204, "DELETE", path)
+
+    # The first of these takes the last room on a full server, and the second needs none.
     for _ in range(2):
         timed(token, 200, "POST", f"{path}/restore", {"version": 1})
-    assert timed(token, 200, "GET", "/digs/pit/reports/all/changes")["items"] == []
+    assert timed(token, 200, "GET", "/digs/pit/reports/before-restores/changes")["items"] == []
 
-    is_full = FRAGMENTS == MAX_FRAGMENTS
-    path = "/digs/zoo/fragments/kind-0"
-    timed(token, 409 if is_full else 200, "POST", f"{path}/restore", {"version": 1})
-    assert len(Client(token).call(200, "GET", f"{path}/history")["items"]) == (2 if is_full else 3)
+    timed(token, 409 if IS_FULL else 200, "POST", f"{spare}/restore", {"version": 1})
+    assert len(client.call(200, "GET", f"{spare}/history")["items"]) == (2 if IS_FULL else 3)
 
 
 def main():
-    server = start()
-    try:
-        token = Client().call(200, "POST", "/login", LOGIN)["token"]
+    with Server() as server:
+        token = server.token
         check_many_species(token)
         timed(token, 201, "PUT", "/templates/beast", template(midline=0))
         assert timed(token, 200, "GET", "/templates/beast") == template(midline=0)
@@ -171,7 +99,7 @@ def main():
 
         began = time.monotonic()
         with multiprocessing.Pool(WRITERS) as pool:
-            writing = pool.starmap_async(record_share, [(token, writer) for writer in range(WRITERS)])
+            writing = start_recording(pool, token, find)
             counts = []
             while not writing.ready():
                 counts.append(Client(token).call(200, "GET", f"{path}/all/count")["animals"])
@@ -179,14 +107,14 @@ def main():
             writing.get()
             assert counts == sorted(counts), "a find lowered the count"
         print(f"{time.monotonic() - began:6.2f} s  recording {FRAGMENTS} fragments", flush=True)
-        if FRAGMENTS == MAX_FRAGMENTS:
+        if IS_FULL:
             timed(token, 409, "POST", "/digs/pit/fragments", {"label": "one-more", **find(0)})
 
         check_count(token)
         assert len(timed(token, 200, "GET", "/digs/pit/fragments?limit=1000")["items"]) > 0
         assert timed(token, 200, "GET", f"{path}/empty/fragments")["items"] == []
-        report = check_reports(token)
-        check_restores(token)
+        report = check_reports(token, FRAGMENTS - 1)
+        check_restores(token, FRAGMENTS - 2)
 
         # Every bone changes, and then every bone loses something.
         timed(token, 200, "PUT", "/templates/beast", template(midline=1_000))
@@ -194,16 +122,11 @@ def main():
         reader.call(200, "GET", "/templates/beast")
         timed(token, 200, "PUT", "/templates/beast", template(midline=0), if_match=reader.etag)
 
-        server.kill()
-        server.wait()
-        server = start()
+        server.kill_and_restart()
         timed(token, 412, "PUT", "/templates/beast", template(midline=1), if_match=reader.etag)
         check_count(token)
         assert timed(token, 200, "GET", "/digs/pit/reports/all") == report
-        server.terminate()
-        assert server.wait(timeout=60) == 0
-    finally:
-        server.kill()
+        assert server.stop() == 0
 
 
 if __name__ == "__main__":

@@ -10,7 +10,7 @@ import os
 import tempfile
 import zipfile
 
-from largest import LOGIN, Client, start
+from harness import Client, Server
 
 OLD_DATA = os.path.join(os.path.dirname(__file__), "data")
 FIND = {"species": "wolf", "square": "A1", "bone": "femur", "side": "left", "zones": ["head"]}
@@ -20,11 +20,7 @@ REPORT = "/digs/pit/reports/first"
 
 def items(client, path):
     """Reads a list one item at a time."""
-    found, cursor = [], ""
-    while cursor is not None:
-        page = client.call(200, "GET", f"{path}?limit=1&from={cursor}")
-        found, cursor = found + page["items"], page["next"]
-    return found
+    return list(client.each_item(path, limit=1))
 
 
 def first_entry(record):
@@ -34,17 +30,15 @@ def first_entry(record):
     }
 
 
-def start_on(name):
-    os.environ["DATA"] = tempfile.mkdtemp(dir=".")
-    zipfile.ZipFile(os.path.join(OLD_DATA, name)).extractall(os.environ["DATA"])
-    return start()
+def server_on(name):
+    folder = tempfile.mkdtemp(dir=".")
+    zipfile.ZipFile(os.path.join(OLD_DATA, name)).extractall(folder)
+    return Server(DATA=folder)
 
 
 def check_history_and_reports():
-    server = start_on("before-history.zip")
-    try:
-        token = Client().call(200, "POST", "/login", LOGIN)["token"]
-        boss = Client(token)
+    with server_on("before-history.zip") as server:
+        boss = Client(server.token)
         old = items(boss, FRAGMENTS)
         assert [record["depth_cm"] for record in old] == [20, 10, 10]
         template = boss.call(200, "GET", "/templates/wolf")
@@ -54,11 +48,9 @@ def check_history_and_reports():
         corrected = boss.call(200, "PUT", f"{FRAGMENTS}/HC-1", {**FIND, "depth_cm": 30})
         boss.call(204, "DELETE", f"{FRAGMENTS}/HC-3")
         boss.call(200, "PUT", "/templates/wolf", {**template, "ages": ["grown"]})
-        server.kill()
-        server.wait()
-        server = start()
+        server.kill_and_restart()
 
-        boss = Client(token)
+        boss = Client(server.token)
         first, second = items(boss, f"{FRAGMENTS}/HC-1/history")
         assert first == first_entry(old[0])
         assert (second["version"], second["action"], second["by_name"]) == (2, "corrected", "boss")
@@ -74,40 +66,28 @@ def check_history_and_reports():
             {"label": "HC-1", "then": old[0], "now": corrected},
             {"label": "HC-3", "then": old[2], "now": None},
         ]
-    finally:
-        server.kill()
-        server.wait()
 
 
 def check_restore(name, actions):
     """Removes HC-1, whose history has these actions, and puts back its first version."""
-    server = start_on(name)
-    try:
-        token = Client().call(200, "POST", "/login", LOGIN)["token"]
-        boss = Client(token)
+    with server_on(name) as server:
+        boss = Client(server.token)
         old = items(boss, f"{FRAGMENTS}/HC-1/history")
         boss.call(204, "DELETE", f"{FRAGMENTS}/HC-1")
         restored = boss.call(200, "POST", f"{FRAGMENTS}/HC-1/restore", {"version": 1})
         assert old[0] == first_entry(restored) and restored["depth_cm"] == 20
-        server.kill()
-        server.wait()
-        server = start()
+        server.kill_and_restart()
 
-        boss = Client(token)
+        boss = Client(server.token)
         assert boss.call(200, "GET", f"{FRAGMENTS}/HC-1") == restored
         history = items(boss, f"{FRAGMENTS}/HC-1/history")
         assert history[:-2] == old
         assert [entry["action"] for entry in history] == actions + ["removed", "restored"]
-    finally:
-        server.kill()
-        server.wait()
 
 
 def check_displaced_find():
-    server = start_on("displaced-find.zip")
-    try:
-        token = Client().call(200, "POST", "/login", LOGIN)["token"]
-        boss = Client(token)
+    with server_on("displaced-find.zip") as server:
+        boss = Client(server.token)
         path = f"{FRAGMENTS}/HC-1"
         history = items(boss, f"{path}/history")
         assert [entry["action"] for entry in history] == ["recorded", "removed", "recorded", "restored"]
@@ -121,12 +101,9 @@ def check_displaced_find():
         assert boss.call(200, "POST", f"{path}/restore", {"version": 3}) == bobs
 
         template = boss.call(200, "GET", "/templates/wolf")
-        curator = Client(token, if_match=boss.etag)
+        curator = Client(server.token, if_match=boss.etag)
         for status in [200, 412]:
             curator.call(status, "PUT", "/templates/wolf", {**template, "ages": ["grown"]})
-    finally:
-        server.kill()
-        server.wait()
 
 
 def main():
