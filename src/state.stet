@@ -1,6 +1,6 @@
-// The stored data, and the rules that it follows. Rows are kept in memory, and each change is
-// synced to a log on disk before its response is sent.
-part state_rules
+// The stored data. Rows are kept in memory, and each change is synced to a log on disk before its
+// response is sent. state_rules.stet says which changes are allowed.
+part state_invariants, state_rules
 
 import server/saved_state { Tx }
 import server/store
@@ -51,12 +51,6 @@ pub data KeptReport {
   kept_by: Text,
   kept_at: Moment,
 }
-
-const max_selections_per_dig = 10_000
-const max_reports_per_dig = 1_000
-
-// Far more than most digs yield. It keeps the slowest count inside a request's 30 s.
-const max_fragments = 500_000
 
 pub type State {
   // By species. Only `set_template` changes it.
@@ -233,175 +227,5 @@ fn State.count_uses(edit self, fragment: Fragment, step: Int) {
     key: (Text, Term) = (fragment.species, term)
     count = (@uses.get(key) else 0) + step
     if count == 0 { @uses.remove(key) } else { @uses.put(key, count) }
-  }
-}
-
-pub State is saved_state.Stored {
-  keeps_members = true
-
-  // This runs after every change, whichever route made it. If a rule is broken, nothing is saved.
-  // No route can break one that has a `proved require`.
-  fn rules(before: State, after: State, edit tx: Tx) {
-    // A new table won't compile until it's listed here.
-    State {
-      templates,
-      digs,
-      fragments,
-      uses: _,
-      selections,
-      revision,
-      history,
-      past_templates,
-      reports,
-      report_counts,
-    } = after
-
-    is_curator = tx.role >= Role.curator.rank
-
-    by_curator = templates.all_changes(before.templates, (_, _, _) => is_curator)
-    kept_by_curator = tx.keeps_rule("only a curator changes a template", by_curator)
-    proved require kept_by_curator
-
-    none_stranded = templates.all_changes(before.templates, (species, _, new) => {
-      new is some(template) and after.all_fit(species, template)
-    })
-
-    kept_none_stranded = tx.keeps_rule("a template keeps what its fragments name", none_stranded)
-    proved require kept_none_stranded
-
-    past_kept = templates.all_changes(before.templates, (species, replaced, _) => {
-      replaced is none
-        or (past_templates.has((species, revision))
-          and not before.past_templates.has((species, revision)))
-    })
-      and past_templates.all_changes(before.past_templates, ((species, number), old_row, new) => {
-        old_row is none
-          and number == revision > before.revision
-          and new == before.templates.get(species)
-      })
-
-    kept_past = tx.keeps_rule("a template that's replaced is kept, as it was", past_kept)
-    proved require kept_past
-
-    digs_kept = digs.all_changes(before.digs, (_, old_dig, _) => is_curator and old_dig is none)
-    kept_digs = tx.keeps_rule("only a curator opens a dig, and it's never removed", digs_kept)
-    proved require kept_digs
-
-    by_author = fragments.all_old_rows(
-      before.fragments,
-      it => access.may_change(tx, it.recorded_by),
-    )
-      and fragments.all_new_values(
-        before.fragments,
-        it => it.recorded_by,
-        id => access.may_change(tx, id),
-      )
-    kept_by_author = tx.keeps_rule("only its author or a curator changes a fragment", by_author)
-    proved require kept_by_author
-
-    // Otherwise one find could take the place of another that has the same label.
-    same_record = fragments.all_changes(before.fragments, (_, mistaken, corrected) => {
-      (some(was), some(now)) = (mistaken, corrected) else return true
-      now.recorded_by == was.recorded_by and now.recorded_at == was.recorded_at
-    })
-
-    kept_same_record =
-      tx.keeps_rule("a fragment keeps its author and time until it's removed", same_record)
-    proved require kept_same_record
-
-    all_fit = fragments.all_changes(before.fragments, ((dig, _), _, new) => {
-      fragment = new else return true
-      digs.has(dig) and after.has_template_for(fragment)
-    })
-
-    kept_all_fit = tx.keeps_rule("a fragment is in a dig, and fits its template", all_fit)
-    proved require kept_all_fit
-
-    tx.guard_rule(
-      "the number of fragments is limited",
-      fragments.size() <= max_fragments,
-      message: "The server can't hold any more fragments.",
-    )
-
-    // With these two, a change has one entry, and the history leads back to every earlier record.
-    in_history = fragments.all_changes(before.fragments, ((dig, label), _, _) => {
-      history.has((dig, label, revision)) and not before.history.has((dig, label, revision))
-    })
-
-    kept_in_history = tx.keeps_rule("a change to a fragment is in its history", in_history)
-    proved require kept_in_history
-
-    only_grows = revision >= before.revision
-      and history.all_changes(before.history, ((dig, label, number), old_change, new) => {
-        (none, some(change)) = (old_change, new) else return false
-        number == revision > before.revision
-          and change.by == tx.user_id
-          and change.at == tx.now
-          and change.replaced == before.fragments.get((dig, label))
-          and (change.replaced is not none or fragments.has((dig, label)))
-      })
-
-    kept_only_grows = tx.keeps_rule("history only grows, by what this change did", only_grows)
-    proved require kept_only_grows
-
-    as_it_was = history.all_changes(before.history, ((dig, label, _), _, new) => {
-      earlier = new?.restored_from else return true
-      earlier <= before.revision
-        and before.fragment_at((dig, label), earlier) is some(record)
-        and fragments.get((dig, label)) == record
-    })
-
-    kept_as_it_was = tx.keeps_rule("a restore puts back a record that its label had", as_it_was)
-    proved require kept_as_it_was
-
-    by_saver = selections.all_old_rows(before.selections, it => access.may_change(tx, it.saved_by))
-      and selections.all_new_values(
-        before.selections,
-        it => it.saved_by,
-        id => access.may_change(tx, id),
-      )
-    kept_by_saver = tx.keeps_rule("only its author or a curator changes a selection", by_saver)
-    proved require kept_by_saver
-
-    has_room = selections.all_changes(before.selections, ((dig, _), _, _) => {
-      selections.count_under(dig) <= max_selections_per_dig
-    })
-
-    tx.guard_rule(
-      "the number of selections is limited",
-      has_room,
-      message: "The dig can't hold any more selections.",
-    )
-
-    reports_fixed = reports.all_changes(before.reports, (key, old_report, _) => {
-      is_curator and old_report is none and report_counts.has(key)
-    })
-      and report_counts.all_changes(before.report_counts, (key, old_count, _) => {
-        old_count is none and reports.has(key) and not before.reports.has(key)
-      })
-
-    kept_reports =
-      tx.keeps_rule("only a curator keeps a report, and it never changes", reports_fixed)
-    proved require kept_reports
-
-    // What a later revision holds could still change.
-    tx.guard_rule(
-      "a report is of a revision that has been reached",
-      reports.all_new_values(before.reports, it => it.revision, it => it <= revision),
-    )
-
-    tx.guard_rule(
-      "the number of reports is limited",
-      reports.all_changes(before.reports, ((dig, _), _, _) => {
-        reports.count_under(dig) <= max_reports_per_dig
-      }),
-      message: "The dig can't hold any more reports.",
-    )
-
-    // A change hasn't time to read every row, so these are proved and never run.
-    if not tx.skips_proof {
-      proved require if before.is_valid() { after.is_valid() }
-      proved require if before.is_valid() { after.keeps_past_of(before) }
-    }
   }
 }
