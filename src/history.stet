@@ -9,14 +9,13 @@ import ./digs
 import ./fragments { FragmentView }
 import ./names { Label, label_key, Name }
 import ./paging { Page, Wanted }
-import ./state { Change, database, Fragment, State }
+import ./past { Action }
+import ./state { database, Fragment, State }
 
 pub fn add_routes(edit router: http.Router<Text>) {
   router.read("GET /digs/:dig/fragments/:label/history", list)
   router.write("POST /digs/:dig/fragments/:label/restore", restore)
 }
-
-type Action = recorded | corrected | removed | restored
 
 // `fragment` is the record just afterward.
 data Entry {
@@ -46,44 +45,15 @@ fn list(_: Volunteer, request: Request, dig: Name, label: Label, wanted: Wanted)
 fn entries(state: State, key: (Text, Text), wanted: Wanted) -> Page<Entry> {
   check_has_history(state, key)
   (dig, label) = key
-
-  // A record from before history was kept is shown as if revision 0 had recorded it.
-  original = state.fragment_at(key, 0)
   cursors = paging.Cursors { list: "{dig}_{label}" }
-  shown = cursors.position(wanted)?.to_int()
-  var changes = List<(Int, Change)>()
-  if shown is none and original is some(first) {
-    changes.push((0, Change { by: first.recorded_by, at: first.recorded_at, replaced: none }))
-  }
+  versions = past.versions(state, key, cursors.position(wanted)?.to_int(), wanted.limit + 1)
+  page = cursors.page(versions, wanted, version => "{version.revision}")
+  Page { items: page.items.map(version => entry_of(label, version)), next: page.next }
+}
 
-  for row in state.history.all()
-      .under(key)
-      .after((dig, label, shown else 0))
-      .limit(wanted.limit + 1) {
-    changes.push((row.key().2, row.value()))
-  }
-
-  page = cursors.page(changes, wanted, ((revision, _)) => "{revision}")
-  items = page.items.map(((revision, change)) => {
-    left = state.fragment_at(key, revision)
-    Entry {
-      version: version_at(state, key, revision),
-      action: if change.restored_from is not none {
-        :restored
-      } else if change.replaced is none {
-        :recorded
-      } else if left is none {
-        :removed
-      } else {
-        :corrected
-      },
-      by: change.by,
-      at: change.at,
-      fragment: left.map(fragment => fragments.view(label, fragment)),
-    }
-  })
-
-  Page { items, next: page.next }
+fn entry_of(label: Str, version: past.Version) -> Entry {
+  past.Version { number, action, by, at, record, .. } = version
+  Entry { version: number, action, by, at, fragment: record.map(it => fragments.view(label, it)) }
 }
 
 data Chosen is Json { version: Int }
@@ -120,18 +90,18 @@ fn put_back(edit state: State, tx: Tx, key: (Text, Text), version: Int) -> Fragm
 
   digs.check_exists(state, key.0)
   check_has_history(state, key)
-  revision = revision_of(state, key, version)
+  revision = past.revision_of(state, key, version)
     else fail error.new(422, "the label's history lacks that version", code: "unknown_version")
-  fragment = state.fragment_at(key, revision)
+  fragment = past.fragment_at(state, key, revision)
     else fail error.new(422, "that version is a removal", code: "nothing_to_restore")
   access.check_may_change(tx, fragment.recorded_by)
 
-  // Since that version, someone else may have used the label, or the template may have been
-  // revised.
-  present = state.fragments.get(key) else fragment
-  access.check_may_change(tx, present.recorded_by)
+  // Since that version, someone else may have used the label, or the template may have been edited.
+  present = state.fragments.get(key)
+  if present is some(record) { access.check_may_change(tx, record.recorded_by) }
+
   fragments.check_fits(state, fragment)
-  if present.recorded_by != fragment.recorded_by or present.recorded_at != fragment.recorded_at {
+  if present is some(record) and not is_same_find(record, fragment) {
     fail error.conflict("another find has that label now", code: "label_taken")
   }
 
@@ -139,8 +109,12 @@ fn put_back(edit state: State, tx: Tx, key: (Text, Text), version: Int) -> Fragm
   fragment
 }
 
+fn is_same_find(record: Fragment, other: Fragment) -> Bool {
+  record.recorded_by == other.recorded_by and record.recorded_at == other.recorded_at
+}
+
 spec fn shown_by(state: State, key: (Text, Text), version: Int) -> Fragment? {
-  state.fragment_at(key, try revision_of(state, key, version))
+  past.fragment_at(state, key, try past.revision_of(state, key, version))
 }
 
 spec fn may_restore(state: State, tx: Tx, key: (Text, Text), version: Int) -> Bool {
@@ -154,21 +128,5 @@ spec fn may_restore(state: State, tx: Tx, key: (Text, Text), version: Int) -> Bo
 }
 
 fn check_has_history(state: State, key: (Text, Text)) {
-  if version_at(state, key, state.revision) == 0 {
-    fail error.not_found("that label has never been used")
-  }
-}
-
-// Returns how many versions this dig and label had just after that revision.
-fn version_at(state: State, key: (Text, Text), revision: Int) -> Int {
-  Int(state.fragment_at(key, 0) is not none)
-    + state.history.all().under(key).through((key.0, key.1, revision)).count()
-}
-
-// Returns the revision that made this version. It's a binary search, since a history has no limit
-// and a change hasn't time to walk a long one.
-fn revision_of(state: State, key: (Text, Text), version: Int) -> Int? {
-  if not (1 <= version <= version_at(state, key, state.revision)) { return none }
-
-  state.revision.partition_point(revision => version_at(state, key, revision) < version)
+  if past.version_count(state, key) == 0 { fail error.not_found("that label has never been used") }
 }

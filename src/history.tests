@@ -1,10 +1,4 @@
-import random
-import ./grid
-import ./state { Fragment }
-
-fn at_depth(depth_cm: grid.Depth) -> Fragment {
-  Fragment { ..state.fragment_of("wolf", "femur"), depth_cm }
-}
+import ./state { at_depth }
 
 fn summary(page: Page<Entry>) -> List<(Int, Action, Text, Int?)> {
   page.items.map(entry => (entry.version, entry.action, entry.by, entry.fragment?.depth_cm))
@@ -12,7 +6,7 @@ fn summary(page: Page<Entry>) -> List<(Int, Action, Text, Int?)> {
 
 test "a fragment from before history was kept starts with one entry, as it then stood" {
   key: (Text, Text) = ("pit", "HC-1")
-  var stored = state.from_before_history(key, at_depth(20))
+  var stored = state.from_before_history([key], at_depth(20))
   expect summary(entries(stored, key, Wanted {})) == [(1, :recorded, "ann", 20)]
 
   stored.set_fragment(key, at_depth(30), "cy", Moment.epoch() + 1h)
@@ -32,32 +26,8 @@ test "a fragment from before history was kept starts with one entry, as it then 
 
 test "a cursor that isn't this history's gets the first page" {
   key: (Text, Text) = ("pit", "HC-1")
-  stored = state.from_before_history(key, at_depth(20))
+  stored = state.from_before_history([key], at_depth(20))
   for from in ["7", "junk", "pit_HC-2_7", "pit_HC-1_", "pit_HC-1_x"] {
     expect entries(stored, key, Wanted { from }).items.size == 1
-  }
-}
-
-test "each of a label's versions is found, and no others" (seed: u64) {
-  // HC-1 is from before history was kept, and the other keys begin as it does.
-  keys: List<(Text, Text)> = [("pit", "HC-1"), ("pit", "HC-10"), ("pit-2", "HC-1")]
-  var rng = random.new(seed), stored = state.from_before_history(keys[0], at_depth(-1))
-  var versions: List<List<Fragment?>> = [[at_depth(-1)], [], []]
-  for depth_cm in 0..rng.below(20) {
-    at = rng.below(keys.size)
-    record: Fragment? = if rng.below(3) == 0 { none } else { at_depth(depth_cm) }
-    stored.set_fragment(keys[at], record, "ann", Moment.epoch())
-    versions[at].push(record)
-  }
-
-  for at, key in keys {
-    for earlier, record in versions[at] {
-      expect revision_of(stored, key, earlier + 1) is some(revision)
-        and stored.fragment_at(key, revision) == record
-    }
-
-    for version in [Int.min_value(), -1, 0, versions[at].size + 1, Int.max_value()] {
-      expect revision_of(stored, key, version) is none
-    }
   }
 }

@@ -9,6 +9,7 @@ import ./fragments { FragmentView }
 import ./grid
 import ./names { Name }
 import ./paging { Page, Wanted }
+import ./past
 import ./reports
 import ./skeleton { Template }
 import ./state { database, Fragment, KeptReport, State }
@@ -52,23 +53,21 @@ fn list_fragments(
   database.read(request, state => {
     report = reports.find(state, dig, name)
     cursors = paging.Cursors { list: "{dig}_{name}" }
-    var found = List<FragmentView>(), label: Text = cursors.position(wanted) else ""
-    while found.size <= wanted.limit {
-      label = label_after(state, dig, label) else break
-      fragment = state.fragment_at((dig, label), report.revision) else continue
-      if takes_in(report, fragment) { found.push(fragments.view(label, fragment)) }
-    }
+    after = cursors.position(wanted) else ""
+    found = past.fragments_at(
+      state,
+      dig,
+      report.revision,
+      after,
+      wanted.limit + 1,
+      (label, record) => {
+        if not takes_in(report, record) { return none }
+        some(fragments.view(label, record))
+      },
+    )
 
     cursors.page(found, wanted, item => item.label)
   })
-}
-
-// Returns the next label that the dig has ever used. One that was removed is only in the history,
-// and one that hasn't changed since before history was kept isn't there.
-fn label_after(state: State, dig: Str, label: Str) -> Text? {
-  present = state.fragments.all().under(dig).after((dig, label)).limit(1).map(row => row.key().1)
-  changed = state.history.all().under(dig).after((dig, label)).limit(1).map(row => row.key().1)
-  (present + changed).min()
 }
 
 // The part of a count that says which species it lists.
@@ -90,7 +89,7 @@ fn show_template(_: Volunteer, request: Request, dig: Name, name: Name, species:
       fail error.not_found("the report didn't count that species")
     }
 
-    state.template_at(species, report.revision)
+    past.template_at(state, species, report.revision)
   })
 }
 
@@ -104,18 +103,12 @@ Changes is Json { writes_null = true }
 fn list_changes(_: Volunteer, request: Request, dig: Name, name: Name, wanted: Wanted) -> Changes {
   database.read(request, state => {
     report = reports.find(state, dig, name)
-    rows = state.history.all().under(dig)
-    page = rows.page(wanted.from, wanted.limit, ((_, label, revision), change) => {
-      // A label is listed at its first change since the report, which replaced its record then.
-      if revision <= report.revision { return none }
-      since = state.history.all().after((dig, label, report.revision))
-      if since.before((dig, label, revision)).count() > 0 { return none }
-
-      difference(report, label, change.replaced, state.fragments.get((dig, label)))
+    page = past.labels_changed_since(state, dig, report.revision, wanted, (label, then, now) => {
+      difference(report, label, then, now)
     })
 
     // A count may take 60 MB, so it's only read if some template differs.
-    var revised = state.revised_since(report.revision)
+    var revised = past.species_edited_since(state, report.revision)
     if not revised.is_empty() {
       counted = counted_species(state, dig, name)
       revised.retain(species => counted.has(species))

@@ -1,5 +1,6 @@
 // The stored data. Rows are kept in memory, and each change is synced to a log on disk before its
-// response is sent. state_rules.stet says which changes are allowed.
+// response is sent. state_rules.stet says which changes are allowed, and past.stet reads the
+// history.
 part state_invariants, state_rules
 
 import server/saved_state { Tx }
@@ -7,6 +8,7 @@ import server/store
 import ./access { Role }
 import ./grid { Area, Depth, Square }
 import ./names { Name }
+import ./past
 import ./pieces { Description, Term }
 import ./skeleton { Template }
 
@@ -77,7 +79,7 @@ pub type State {
 
   // By species, and the revision that replaced it. Each is kept even if no report uses it yet,
   // since one may be counting with it.
-  past_templates: store.Table<(Text, Int), Template> = store.Table(),
+  pub readonly past_templates: store.Table<(Text, Int), Template> = store.Table(),
 
   // By dig and name. A count is the JSON that was sent, and is kept apart since it can be large.
   pub reports: store.Table<(Text, Text), KeptReport> = store.Table(),
@@ -129,30 +131,6 @@ pub fn State.set_template(edit self, species: Str, template: Template) {
   @templates.put(species, template)
 }
 
-// Returns the template that a species had just after that revision. It has to have had one.
-pub fn State.template_at(self, species: Str, revision: Int) -> Template {
-  later = @past_templates.all().under(species).after((species, revision))
-  for next in later.limit(1) { return next.value() }
-
-  @templates.get(species) else panic("a template is never removed")
-}
-
-// Returns the revision that last replaced a species' template, or 0 if none has.
-pub fn State.template_revision(self, species: Str) -> Int {
-  for last in @past_templates.all().under(species).reversed().limit(1) { return last.key().1 }
-
-  0
-}
-
-// Returns the species whose templates now differ from those just after that revision, in order. For
-// one that had no template then, it compares the first.
-pub fn State.revised_since(self, revision: Int) -> List<Text> {
-  @templates.all().keys().filter(species => {
-    @template_revision(species) > revision
-      and @templates.get(species) != @template_at(species, revision)
-  })
-}
-
 // Adds or replaces the fragment that has this dig and label, or removes it if `fragment` is none,
 // and adds that to the label's history.
 pub fn State.set_fragment(
@@ -192,14 +170,6 @@ pub fn State.set_fragment(
   } else {
     @fragments.remove(key)
   }
-}
-
-// Returns the record that this dig and label had just after that revision.
-pub fn State.fragment_at(self, key: (Text, Text), revision: Int) -> Fragment? {
-  later = @history.all().under(key).after((key.0, key.1, revision))
-  for next in later.limit(1) { return next.value().replaced }
-
-  @fragments.get(key)
 }
 
 fn State.count_uses(edit self, fragment: Fragment, step: Int) {

@@ -15,6 +15,10 @@ pub fn fragment_of(species: Name, bone: Name, recorded_by: Str = "ann") -> Fragm
   }
 }
 
+pub fn at_depth(depth_cm: Depth) -> Fragment {
+  Fragment { ..fragment_of("wolf", "femur"), depth_cm }
+}
+
 fn anns_selection() -> Selection {
   areas: Areas = [Area { from: Square { column: 1, row: 1 } }]
   Selection { areas, saved_by: "ann", saved_at: Moment.epoch() }
@@ -28,11 +32,15 @@ pub fn with_template(species: Str, take template: Template) -> State {
   state
 }
 
-// Returns a state that has one fragment, as the program stored it before it kept any history.
-pub fn from_before_history(key: (Text, Text), fragment: Fragment) -> State {
+// Returns a state that has this fragment under each key, as the program stored it before it kept
+// any history.
+pub fn from_before_history(keys: [(Text, Text)], fragment: Fragment) -> State {
   var state = with_template("wolf", samples.wolf())
-  state.fragments.put(key, fragment)
-  state.count_uses(fragment, 1)
+  for key in keys {
+    state.fragments.put(key, fragment)
+    state.count_uses(fragment, 1)
+  }
+
   state
 }
 
@@ -117,7 +125,7 @@ test "a template keeps what its fragments name" {
 }
 
 // Returns the wolf's template with only its first bones.
-fn wolf_with(bone_count: Int) -> Template {
+pub fn wolf_with(bone_count: Int) -> Template {
   Template { ages: samples.wolf().ages, bones: samples.wolf().bones[..bone_count] }
 }
 
@@ -135,17 +143,6 @@ test "a template that's replaced is kept, as it was" {
   expect not may_leave_templates(past => past.put(("wolf", 2), wolf_with(2)))
   expect not may_leave_templates(past => past.put(("wolf", 1), samples.wolf()))
   expect not may_leave_templates(past => past.put(("fox", 2), samples.wolf()))
-}
-
-test "a template can be read as it was at any revision, and isn't kept again if it's unchanged" {
-  var state = with_template("wolf", wolf_with(1))
-  state.set_template("wolf", wolf_with(2))
-  for bone_count in [4, 3] { state.set_template("wolf-dog", wolf_with(bone_count)) }
-  for bone_count in [2, 3] { state.set_template("wolf", wolf_with(bone_count)) }
-
-  expect state.past_templates.size() == 3
-  expect [0, 1, 2, 3].map(revision => state.template_at("wolf", revision).bones.size)
-    == [1, 2, 2, 3]
 }
 
 test "only its author or a curator changes a fragment" {
@@ -315,27 +312,5 @@ test "the tally agrees with a recount after each find, correction and removal" (
     }
 
     expect state.uses.all().to_map() == recount
-  }
-}
-
-test "each label's record can be read as it was at any revision" (seed: u64) {
-  // HC-0 and HC-1 are from before history was kept, and HC-10 begins as one of them does.
-  var rng = random.new(seed), state = State {}
-  labels: List<Text> = ["HC-0", "HC-1", "HC-10", "HC-2"]
-  for label in labels[..2] {
-    state.fragments.put(("pit", label), fragment_of("wolf", "rib"))
-  }
-
-  var copies: List<Map<(Text, Text), Fragment>> = [state.fragments.all().to_map()]
-  for depth_cm in 0..20 {
-    fragment = Fragment { ..fragment_of("wolf", "jaw"), depth_cm }
-    state.set(labels[rng.below(labels.size)], if rng.below(3) == 0 { none } else { fragment })
-    copies.push(state.fragments.all().to_map())
-  }
-
-  for revision, as_it_was in copies {
-    for label in labels {
-      expect state.fragment_at(("pit", label), revision) == as_it_was.get(("pit", label))
-    }
   }
 }

@@ -164,7 +164,7 @@ fn restores_put_back_past_records(before: State, after: State, edit tx: Tx) {
   holds = after.history.all_changes(before.history, ((dig, label, _), _, new) => {
     earlier = new?.restored_from else return true
     earlier <= before.revision
-      and before.fragment_at((dig, label), earlier) is some(record)
+      and past.fragment_at(before, (dig, label), earlier) is some(record)
       and after.fragments.get((dig, label)) == record
   })
 

@@ -5,6 +5,7 @@ import server/verbs { Verbs }
 import ./access { Curator, Volunteer }
 import ./names { Name }
 import ./paging { Page, Wanted }
+import ./past
 import ./skeleton { Template }
 import ./state { database, State }
 
@@ -30,7 +31,7 @@ fn list(_: Volunteer, request: Request, wanted: Wanted) -> Page<Text> {
 // The tag names a revision and not the contents, so it's stale even if the template is put back as
 // it was. It names the species too, since every first template is of revision 0.
 fn version_of(state: State, species: Str) -> Version {
-  Version { tag: "{species}.{state.template_revision(species)}" }
+  Version { tag: "{species}.{past.revision_of_last_edit(state, species)}" }
 }
 
 fn show(_: Volunteer, species: Name) -> Response {
