@@ -44,31 +44,25 @@ pub data Version {
 // Returns up to `limit` of a label's versions, oldest first. They start after the revision `after`,
 // or else at the beginning.
 pub fn versions(state: State, key: (Text, Text), after: Int?, limit: Size) -> List<Version> {
-  require limit >= 1
-
-  var found = List<Version>()
-  if after is none and opening_change(state, key) is some(opening) {
-    found.push(version_made_by(state, key, 0, opening))
+  var changes = List<(Int, Change)>(), skipped = 0
+  if after is some(revision) {
+    skipped = version_count_at(state, key, revision)
+  } else if opening_change(state, key) is some(opening) {
+    changes.push((0, opening))
   }
 
-  later = state.history.all().under(key).after((key.0, key.1, after else 0))
-  for row in later.limit(limit - found.size) {
-    found.push(version_made_by(state, key, row.key().2, row.value()))
+  for row in state.history.all().under(key).after((key.0, key.1, after else 0)).limit(limit) {
+    changes.push((row.key().2, row.value()))
+  }
+
+  var found = List<Version>()
+  for i, (revision, change) in changes.first_items(limit) {
+    record = fragment_at(state, key, revision)
+    (number, action) = (skipped + i + 1, action_of(change, record))
+    found.push(Version { number, revision, action, by: change.by, at: change.at, record })
   }
 
   found
-}
-
-fn version_made_by(state: State, key: (Text, Text), revision: Int, change: Change) -> Version {
-  record = fragment_at(state, key, revision)
-  Version {
-    number: version_count_at(state, key, revision),
-    revision,
-    action: action_of(change, record),
-    by: change.by,
-    at: change.at,
-    record,
-  }
 }
 
 pub fn version_count(state: State, key: (Text, Text)) -> Int {
