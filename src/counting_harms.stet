@@ -157,17 +157,6 @@ proof fn one_more_animal(herd: [Int], origins: [Origin], part: Part, ages: Span,
   }
 }
 
-// `more` is `fewer` with one more piece, at any position.
-pub proof fn a_find_never_lowers(template: Template, fewer: [Piece], more: [Piece], at: Size) {
-  require has_bones_of(template, more), at < more.size, more.without(at) == fewer
-
-  claim if minimum(template, fewer) returns earlier {
-    if minimum(template, more) returns later { earlier.animals <= later.animals }
-  }
-
-  more_never_lowers(template, fewer, more)
-}
-
 pub spec fn shows_as_much(more: [Piece], fewer: [Piece]) -> Bool {
   every feature: Feature, ages: Span {
     showing(more, feature, ages) >= showing(fewer, feature, ages)

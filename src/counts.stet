@@ -2,7 +2,6 @@
 // fragments as they are at that moment.
 part counts_rules, counts_harms
 
-import error
 import json { Json }
 import server/http { Request }
 import server/store
@@ -15,7 +14,8 @@ import ./pieces { Description, Piece, Span }
 import ./queries
 import ./selections
 import ./skeleton { Side, Template }
-import ./state { database, Fragment, Selection, State }
+import ./state { Areas, database, Fragment, State }
+import ./templates
 
 pub fn add_routes(edit router: http.Router<Text>) {
   // A large dig can take seconds, and goes on behind other requests.
@@ -53,17 +53,27 @@ Only is http.Query { null_is_none = false }  // An empty name is refused, and is
 fn count(_: Volunteer, request: Request, dig: Name, name: Name, only: Only) -> Report {
   queries.check_names(request, ["species"])
   database.read(request, state => {
-    count_in(state, Scope { dig, selection: selections.find(state, dig, name), only: only.species })
+    areas = selections.find(state, dig, name).areas
+    count_in(state, Scope { dig, areas, only: only.species })
   })
 }
 
 // What's to be counted. With no `only`, that's every species.
-pub data Scope { dig: Text, selection: Selection, only: Name? }
+pub data Scope { dig: Text, areas: Areas, only: Name? }
+
+// Returns whether a fragment of the scope's dig is to be counted.
+pub fn Scope.takes_in(self, fragment: Fragment) -> Bool {
+  claim result == is_in_scope(fragment, self)
+
+  if @only is some(species) and species != fragment.species { return false }
+
+  grid.covers(@areas, fragment.square, fragment.depth_cm)
+}
 
 // Fails with 422 if the one species to count has no template.
 pub fn count_in(state: State, scope: Scope) -> Report {
   if scope.only is some(species) and not state.templates.has(species) {
-    fail error.new(422, "that species has no template", code: "unknown_species")
+    fail templates.unknown_species()
   }
 
   report_on(state, scope) catch _ { panic("a stored fragment fits its template") }
@@ -119,8 +129,7 @@ fn gather(state: State, scope: Scope) -> Map<Text, Found> {
     fragment = row.value()
     prove state.fragments.row(row.key()) is some(stored) and identical(stored, fragment)
     prove if state.accepts_all_stored() { state.accepts(fragment) }
-    if scope.only is some(species) and species != fragment.species { continue }
-    if not scope.selection.has(fragment) { continue }
+    if not scope.takes_in(fragment) { continue }
 
     label = row.key().1
     prove counted(state, scope, label) is some(chosen) and identical(chosen, fragment)

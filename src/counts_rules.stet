@@ -5,8 +5,12 @@ part of counts
 // Returns the fragment that has this label, if it's one that should be counted.
 pub spec fn counted(state: State, scope: Scope, label: Text) -> Fragment? {
   fragment = try state.fragments.row((scope.dig, label))
-  if not grid.lies_in_any(scope.selection.areas, fragment.square, fragment.depth_cm) { return none }
-  if scope.only is none or scope.only == fragment.species { fragment } else { none }
+  if is_in_scope(fragment, scope) { fragment } else { none }
+}
+
+spec fn is_in_scope(fragment: Fragment, scope: Scope) -> Bool {
+  grid.lies_in_any(scope.areas, fragment.square, fragment.depth_cm)
+    and (scope.only is none or scope.only == fragment.species)
 }
 
 // Returns whether each fragment that should be counted is there once, under its species, and

@@ -11,6 +11,7 @@ import ./names { Label, label_key, Name }
 import ./paging { Page, Wanted }
 import ./pieces { Description, Misfit }
 import ./state { database, Fragment, State }
+import ./templates
 
 pub fn add_routes(edit router: http.Router<Text>) {
   router.write("POST /digs/:dig/fragments", record)
@@ -110,9 +111,7 @@ pub fn check_fits(state: State, fragment: Fragment) {
     pieces.identify(template, fragment.seen) catch misfit { fail refusal(misfit) }
   })
 
-  if piece is none {
-    fail error.new(422, "that species has no template", code: "unknown_species")
-  }
+  if piece is none { fail templates.unknown_species() }
 }
 
 fn refusal(misfit: Misfit) -> error.Error {

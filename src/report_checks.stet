@@ -4,9 +4,8 @@ import json { Json }
 import server/http { Request }
 import server/verbs { Verbs }
 import ./access { Volunteer }
-import ./counts
+import ./counts { Scope }
 import ./fragments { FragmentView }
-import ./grid
 import ./names { Name }
 import ./paging { Page, Wanted }
 import ./past
@@ -23,24 +22,22 @@ pub fn add_routes(edit router: http.Router<Text>) {
   })
 }
 
-// Returns whether there's a record, and it's within the report's areas and species.
-fn takes_in(report: KeptReport, record: Fragment?) -> Bool {
-  fragment = record else return false
-  (report.species is none or report.species == fragment.species)
-    and grid.covers(report.areas, fragment.square, fragment.depth_cm)
+fn scope_of(dig: Str, take report: KeptReport) -> Scope {
+  Scope { dig, areas: report.areas, only: report.species }
 }
 
-// Of the records at a report's revision, it takes in just the ones that its count was given.
+// Of the records at a report's revision, its scope takes in just the ones that its count was given.
 pub proof fn takes_in_what_was_counted(
   state: State,
-  scope: counts.Scope,
+  scope: Scope,
   report: KeptReport,
   label: Text,
 ) {
-  require report.areas == scope.selection.areas, report.species == scope.only
+  require report.areas == scope.areas, report.species == scope.only
 
-  claim takes_in(report, state.fragments.row((scope.dig, label)))
-    == (counts.counted(state, scope, label) is not none)
+  claim (counts.counted(state, scope, label) is not none)
+    == (state.fragments.row((scope.dig, label)) is some(fragment)
+      and scope_of(scope.dig, report).takes_in(fragment))
 }
 
 fn list_fragments(
@@ -52,19 +49,13 @@ fn list_fragments(
 ) -> Page<FragmentView> {
   database.read(request, state => {
     report = reports.find(state, dig, name)
+    (revision, scope) = (report.revision, scope_of(dig, report))
     cursors = paging.Cursors { list: "{dig}_{name}" }
     after = cursors.position(wanted) else ""
-    found = past.fragments_at(
-      state,
-      dig,
-      report.revision,
-      after,
-      wanted.limit + 1,
-      (label, record) => {
-        if not takes_in(report, record) { return none }
-        some(fragments.view(label, record))
-      },
-    )
+    found = past.fragments_at(state, dig, revision, after, wanted.limit + 1, (label, fragment) => {
+      if not scope.takes_in(fragment) { return none }
+      some(fragments.view(label, fragment))
+    })
 
     cursors.page(found, wanted, item => item.label)
   })
@@ -103,12 +94,13 @@ Changes is Json { writes_null = true }
 fn list_changes(_: Volunteer, request: Request, dig: Name, name: Name, wanted: Wanted) -> Changes {
   database.read(request, state => {
     report = reports.find(state, dig, name)
-    page = past.labels_changed_since(state, dig, report.revision, wanted, (label, then, now) => {
-      difference(report, label, then, now)
+    (revision, scope) = (report.revision, scope_of(dig, report))
+    page = past.labels_changed_since(state, dig, revision, wanted, (label, then, now) => {
+      difference(scope, label, then, now)
     })
 
     // A count may take 60 MB, so it's only read if some template differs.
-    var revised = past.species_edited_since(state, report.revision)
+    var revised = past.species_edited_since(state, revision)
     if not revised.is_empty() {
       counted = counted_species(state, dig, name)
       revised.retain(species => counted.has(species))
@@ -118,8 +110,12 @@ fn list_changes(_: Volunteer, request: Request, dig: Name, name: Name, wanted: W
   })
 }
 
-fn difference(report: KeptReport, label: Str, then: Fragment?, now: Fragment?) -> Difference? {
-  if then == now or not (takes_in(report, then) or takes_in(report, now)) { return none }
+fn difference(scope: Scope, label: Str, then: Fragment?, now: Fragment?) -> Difference? {
+  if then == now { return none }
+
+  is_relevant = (then is some(earlier) and scope.takes_in(earlier))
+    or (now is some(present) and scope.takes_in(present))
+  if not is_relevant { return none }
 
   Difference {
     label,

@@ -75,7 +75,7 @@ fn draft_of(state: State, dig: Str, new: NewReport) -> Draft {
 
   selection = state.selections.get((dig, new.selection))
     else fail error.new(422, "that selection isn't in this dig", code: "unknown_selection")
-  counted = counts.count_in(state, Scope { dig, selection, only: new.species })
+  counted = counts.count_in(state, Scope { dig, areas: selection.areas, only: new.species })
   count = json.encode_raw(counted)
   if count.text().size > max_count_bytes {
     fail error.new(413, "the count is too large to keep", code: "report_too_large")

@@ -20,6 +20,11 @@ pub fn add_routes(edit router: http.Router<Text>) {
   })
 }
 
+// The refusal of a find, a count or a report whose species has no template.
+pub fn unknown_species() -> error.Error {
+  error.new(422, "that species has no template", code: "unknown_species")
+}
+
 fn list(_: Volunteer, request: Request, wanted: Wanted) -> Page<Text> {
   database.read(request, state => {
     paging.reply(
