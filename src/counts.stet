@@ -1,5 +1,6 @@
 // The route that counts the animals in a selection. Nothing is cached: each count starts from the
-// fragments as they are at that moment.
+// fragments as they are at that moment, and adds up each species' lower bound. A count that's kept
+// is a report, and those are in reports.stet.
 part counts_rules, counts_harms
 
 import json { Json }
@@ -7,7 +8,7 @@ import server/http { Request }
 import server/store
 import server/verbs { Verbs }
 import ./access { Volunteer }
-import ./counting { Group }
+import ./lower_bound { Group }
 import ./grid
 import ./names { Name }
 import ./pieces { Description, Piece, Span }
@@ -20,19 +21,14 @@ import ./templates
 pub fn add_routes(edit router: http.Router<Text>) {
   // A large dig can take seconds, and goes on behind other requests.
   router.with(http.Options { slow: :finish }, group => {
-    group.read("GET /digs/:dig/selections/:name/count", count)
+    group.read("GET /digs/:dig/selections/:name/count", show)
   })
 }
 
 // No animal is of two species, so `animals` is the sum of theirs.
-pub data Report is Json { animals: Int, fragment_count: Int, species: List<SpeciesReport> }
+pub data Count is Json { animals: Int, fragment_count: Int, species: List<SpeciesCount> }
 
-pub data SpeciesReport {
-  species: Text,
-  animals: Int,
-  fragment_count: Int,
-  evidence: List<Evidence>,
-}
+pub data SpeciesCount { species: Text, animals: Int, fragment_count: Int, evidence: List<Evidence> }
 
 // These fragments show that this many animals died at an age from `youngest` through `oldest`.
 // With no `repeated`, it's one fragment that shows one animal.
@@ -50,7 +46,7 @@ pub data Repeated { bone: Name, zone: Name, side: Side?, per_body: Int }
 data Only { species: Name? }
 Only is http.Query { null_is_none = false }  // An empty name is refused, and isn't every species.
 
-fn count(_: Volunteer, request: Request, dig: Name, name: Name, only: Only) -> Report {
+fn show(_: Volunteer, request: Request, dig: Name, name: Name, only: Only) -> Count {
   queries.check_names(request, ["species"])
   database.read(request, state => {
     areas = selections.find(state, dig, name).areas
@@ -71,18 +67,18 @@ pub fn Scope.takes_in(self, fragment: Fragment) -> Bool {
 }
 
 // Fails with 422 if the one species to count has no template.
-pub fn count_in(state: State, scope: Scope) -> Report {
+pub fn count_in(state: State, scope: Scope) -> Count {
   if scope.only is some(species) and not state.templates.has(species) {
     fail templates.unknown_species()
   }
 
-  report_on(state, scope) catch _ { panic("a stored fragment fits its template") }
+  count_stored(state, scope) catch _ { panic("a stored fragment fits its template") }
 }
 
 // A stored fragment names something that its species' template lacks.
 type Stranded {}
 
-fn report_on(state: State, scope: Scope) -> Report {
+fn count_stored(state: State, scope: Scope) -> Count {
   claim if succeeds { sums_up(result, gather(state, scope), state) }
   claim if succeeds {
     every entry in result.species { is_established(entry, state, scope) }
@@ -158,7 +154,7 @@ fn piece_of(state: State, fragment: Fragment) -> Piece {
   piece else fail Stranded {}
 }
 
-fn summarize(state: State, by_species: Map<Text, Found>) -> Report {
+fn summarize(state: State, by_species: Map<Text, Found>) -> Count {
   proved require every species, found in by_species {
     state.templates.row(species) is some(template) and is_countable(found, template)
   }
@@ -173,35 +169,35 @@ fn summarize(state: State, by_species: Map<Text, Found>) -> Report {
     }
   }
 
-  var reports = by_species.map((species, found) => {
+  var entries = by_species.map((species, found) => {
     template = state.templates.get(species) else panic("a species that was found has a template")
-    report(species, template, found)
+    count_species(species, template, found)
   })
 
-  spec unsorted = reports
-  prove reports.all_distinct(entry => entry.species)
-  prove every entry in reports {
+  spec unsorted = entries
+  prove entries.all_distinct(entry => entry.species)
+  prove every entry in entries {
     by_species.get(entry.species) is some(found)
       and state.templates.row(entry.species) is some(template)
       and is_count_of(entry, found, template)
   }
 
-  prove every entry in reports { 0 <= entry.animals <= entry.fragment_count }
-  prove reports.sum(entry => entry.fragment_count) == size_of(by_species)
-  reports.sort_by(it => it.species[..])
-  proof permutation_distinct(unsorted, reports, entry => entry.species)
-  prove every entry in reports { 0 <= entry.animals <= entry.fragment_count }
-  prove reports.sum(entry => entry.animals)
-    <= reports.sum(entry => entry.fragment_count)
+  prove every entry in entries { 0 <= entry.animals <= entry.fragment_count }
+  prove entries.sum(entry => entry.fragment_count) == size_of(by_species)
+  entries.sort_by(it => it.species[..])
+  proof permutation_distinct(unsorted, entries, entry => entry.species)
+  prove every entry in entries { 0 <= entry.animals <= entry.fragment_count }
+  prove entries.sum(entry => entry.animals)
+    <= entries.sum(entry => entry.fragment_count)
     <= Int.max_value()
-  Report {
-    animals: reports.sum(it => it.animals),
-    fragment_count: reports.sum(it => it.fragment_count),
-    species: reports,
+  Count {
+    animals: entries.sum(it => it.animals),
+    fragment_count: entries.sum(it => it.fragment_count),
+    species: entries,
   }
 }
 
-fn report(species: Str, template: Template, found: Found) -> SpeciesReport {
+fn count_species(species: Str, template: Template, found: Found) -> SpeciesCount {
   proved require is_countable(found, template)
 
   claim never panics
@@ -213,9 +209,9 @@ fn report(species: Str, template: Template, found: Found) -> SpeciesReport {
     }
   }
 
-  least = counting.minimum(template, found.pieces)
-  proof counting.each_group_holds(template, found.pieces, least.groups, template.ages.size)
-  SpeciesReport {
+  least = lower_bound.minimum(template, found.pieces)
+  proof lower_bound.each_group_holds(template, found.pieces, least.groups, template.ages.size)
+  SpeciesCount {
     species,
     animals: least.animals,
     fragment_count: found.labels.size,
@@ -225,7 +221,7 @@ fn report(species: Str, template: Template, found: Found) -> SpeciesReport {
 
 fn evidence(group: Group, template: Template, found: Found) -> Evidence {
   proved require group.animals > 0, group.ages.oldest < template.ages.size
-  proved require counting.is_borne_out(template, found.pieces, group)
+  proved require lower_bound.is_borne_out(template, found.pieces, group)
 
   claim result.animals == group.animals
   claim template.ages.find(result.youngest) == group.ages.youngest
@@ -243,11 +239,11 @@ fn evidence(group: Group, template: Template, found: Found) -> Evidence {
     youngest: template.ages[group.ages.youngest],
     oldest: template.ages[group.ages.oldest],
     repeated: repeated(group.feature, template),
-    fragments: counting.witnesses(group, found.pieces).map(at => found.labels[at]),
+    fragments: lower_bound.witnesses(group, found.pieces).map(at => found.labels[at]),
   }
 }
 
-fn repeated(feature: counting.Feature, template: Template) -> Repeated? {
+fn repeated(feature: lower_bound.Feature, template: Template) -> Repeated? {
   :part(part) = feature else return none
   bone = template.bones[part.bone]
   Repeated {

@@ -1,16 +1,17 @@
 // The proofs that the total which a user reads never overstates, and never falls as fragments are
-// added. They carry those in counting_harms.stet from one species' pieces to the stored fragments.
+// added. They carry those in lower_bound_harms.stet from one species' pieces to the stored
+// fragments.
 part of counts
 
 // The animals of one species, by the ages at which they died, and the fragments that they left. A
 // label and its origin have the same position.
-data Herd { species: Text, ages: List<Int>, labels: List<Text>, origins: List<counting.Origin> }
+data Herd { species: Text, ages: List<Int>, labels: List<Text>, origins: List<lower_bound.Origin> }
 
 // Returns whether this herd could have left all of its species' fragments in the selection.
 spec fn accounts_for(herd: Herd, state: State, scope: Scope) -> Bool {
   template = state.templates.row(herd.species) else return false
   herd.labels.size == herd.origins.size
-    and counting.could_leave(template, herd.ages, herd.origins)
+    and lower_bound.could_leave(template, herd.ages, herd.origins)
     and every label: Text {
       if counted(state, scope, label) is some(fragment) and fragment.species == herd.species {
         any at, it in herd.labels {
@@ -30,11 +31,11 @@ pub proof fn total_never_overstates(state: State, scope: Scope, herds: [Herd]) {
     }
   }
 
-  claim if report_on(state, scope) returns whole {
+  claim if count_stored(state, scope) returns whole {
     whole.animals <= herds.sum(herd => herd.ages.size)
   }
 
-  if report_on(state, scope) returns whole {
+  if count_stored(state, scope) returns whole {
     by_species = gather(state, scope)
     prove every entry in whole.species {
       any herd in herds {
@@ -60,7 +61,7 @@ pub proof fn total_never_overstates(state: State, scope: Scope, herds: [Herd]) {
 }
 
 proof fn entry_fits_herd(
-  entry: SpeciesReport,
+  entry: SpeciesCount,
   found: Found,
   herd: Herd,
   state: State,
@@ -74,13 +75,13 @@ proof fn entry_fits_herd(
 
   template = state.templates.row(herd.species) else return
   readings_agree(template)
-  counting.labels_carry_over(
+  lower_bound.labels_carry_over(
     found.pieces,
     found.labels,
     herd.origins.map(origin => origin.piece),
     herd.labels,
   )
-  counting.never_overstates(template, found.pieces, herd.ages, herd.origins)
+  lower_bound.never_overstates(template, found.pieces, herd.ages, herd.origins)
 }
 
 // A description can be read in only one way.
@@ -101,8 +102,8 @@ pub proof fn a_find_never_lowers_a_total(
 ) {
   require later.has_gained(state, key)
 
-  claim if report_on(state, scope) returns lesser {
-    if report_on(later, scope) returns greater { lesser.animals <= greater.animals }
+  claim if count_stored(state, scope) returns lesser {
+    if count_stored(later, scope) returns greater { lesser.animals <= greater.animals }
   }
 
   total_never_falls(state, scope, later, scope)
@@ -121,12 +122,12 @@ spec fn is_included(state: State, scope: Scope, later: State, wider: Scope) -> B
 pub proof fn total_never_falls(state: State, scope: Scope, later: State, wider: Scope) {
   require is_included(state, scope, later, wider)
 
-  claim if report_on(state, scope) returns lesser {
-    if report_on(later, wider) returns greater { lesser.animals <= greater.animals }
+  claim if count_stored(state, scope) returns lesser {
+    if count_stored(later, wider) returns greater { lesser.animals <= greater.animals }
   }
 
-  if report_on(state, scope) returns lesser {
-    if report_on(later, wider) returns greater {
+  if count_stored(state, scope) returns lesser {
+    if count_stored(later, wider) returns greater {
       (fewer, more) = (gather(state, scope), gather(later, wider))
       prove every entry in lesser.species {
         any it in greater.species { it.species == entry.species and entry.animals <= it.animals }
@@ -139,7 +140,7 @@ pub proof fn total_never_falls(state: State, scope: Scope, later: State, wider: 
         if greater.species.first_where(it => it.species == entry.species) is some(other)
             and state.templates.row(entry.species) is some(template) {
           pieces_carry_over(found, more[entry.species], entry.species, state, scope, later, wider)
-          counting.more_never_lowers(template, found.pieces, more[entry.species].pieces)
+          lower_bound.more_never_lowers(template, found.pieces, more[entry.species].pieces)
           prove entry.animals <= other.animals
         }
       }
@@ -166,10 +167,10 @@ proof fn pieces_carry_over(
     has_only_counted(more, species, later, wider)
   require every label in fewer.labels { more.labels.has(label) }
 
-  claim counting.shows_as_much(more.pieces, fewer.pieces)
+  claim lower_bound.shows_as_much(more.pieces, fewer.pieces)
 
   if state.templates.row(species) is some(template) { readings_agree(template) }
-  counting.labels_carry_over(fewer.pieces, fewer.labels, more.pieces, more.labels)
+  lower_bound.labels_carry_over(fewer.pieces, fewer.labels, more.pieces, more.labels)
 }
 
 spec data Share { species: Text, animals: Int }

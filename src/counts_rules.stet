@@ -1,5 +1,5 @@
-// What a report means, in terms of the stored fragments. None of this runs. The only code that
-// it calls is `counting.minimum`, which has claims of its own.
+// What a count means, in terms of the stored fragments. None of this runs. The only code that
+// it calls is `lower_bound.minimum`, which has claims of its own.
 part of counts
 
 // Returns the fragment that has this label, if it's one that should be counted.
@@ -42,8 +42,8 @@ spec fn has_only_counted(found: Found, species: Text, state: State, scope: Scope
     }
 }
 
-// Returns whether the report has one entry for each species that was found, and adds them up.
-spec fn sums_up(whole: Report, by_species: Map<Text, Found>, state: State) -> Bool {
+// Returns whether the count has one entry for each species that was found, and adds them up.
+spec fn sums_up(whole: Count, by_species: Map<Text, Found>, state: State) -> Bool {
   whole.species.all_distinct(entry => entry.species)
     and (every species, _ in by_species {
       any entry in whole.species { entry.species == species }
@@ -57,18 +57,18 @@ spec fn sums_up(whole: Report, by_species: Map<Text, Found>, state: State) -> Bo
     and whole.fragment_count == whole.species.sum(entry => entry.fragment_count)
 }
 
-spec fn is_count_of(entry: SpeciesReport, found: Found, template: Template) -> Bool {
+spec fn is_count_of(entry: SpeciesCount, found: Found, template: Template) -> Bool {
   opaque
 
   is_countable(found, template)
-    and counting.minimum(template, found.pieces) returns _
-    and entry.animals == counting.minimum(template, found.pieces).animals
+    and lower_bound.minimum(template, found.pieces) returns _
+    and entry.animals == lower_bound.minimum(template, found.pieces).animals
     and entry.fragment_count == found.labels.size
 }
 
 // Returns whether a reader who has only the template and the listed fragments could confirm the
 // count. It goes by names, as they would, and not by positions.
-spec fn is_established(entry: SpeciesReport, state: State, scope: Scope) -> Bool {
+spec fn is_established(entry: SpeciesCount, state: State, scope: Scope) -> Bool {
   opaque
 
   template = state.templates.row(entry.species) else return false

@@ -2,7 +2,8 @@
 
 const name_characters = ascii_set("abcdefghijklmnopqrstuvwxyz0123456789-")
 
-// Names a species, a bone, a zone, a stage, an age, a dig or a selection. It has only one spelling.
+// Names a species, a bone, a zone, a stage, an age, a dig, a selection or a report. It has only one
+// spelling.
 pub type Name = Text
   where 1 <= it.size <= 64 and it.bytes.all(byte => name_characters.has(byte)),
     "must be 1 to 64 lower-case letters, digits and hyphens"

@@ -3,7 +3,7 @@
 // Take the pieces whose animals must have died within some span of ages. If 3 of them have the head
 // of a left femur, and a body has 1, then at least 3 animals died within that span. Spans that
 // don't overlap can't share an animal, so their numbers add up. The count is the best such sum.
-part counting_rules, counting_harms
+part lower_bound_rules, lower_bound_harms
 
 import ./pieces { Age, Piece, Span }
 import ./skeleton { max_zones, Side, Template }
@@ -22,10 +22,10 @@ pub type Feature = any_bone | part(Part)
 pub data Group { feature: Feature, ages: Span, animals: Size }
 
 // The groups go from youngest to oldest, and their ages don't overlap.
-pub data Count { animals: Size = 0, groups: List<Group> = [] }
+pub data Bound { animals: Size = 0, groups: List<Group> = [] }
 
 // The pieces have to come from `identify`, with this template.
-pub fn minimum(template: Template, pieces: [Piece]) -> Count {
+pub fn minimum(template: Template, pieces: [Piece]) -> Bound {
   proved require has_bones_of(template, pieces)
 
   claim never panics
@@ -35,14 +35,14 @@ pub fn minimum(template: Template, pieces: [Piece]) -> Count {
 
   tallies = tally(pieces)
 
-  // best[n] is the best count that uses only the first n ages.
-  var best: List<Count> = [Count {}]
+  // best[n] is the best bound that uses only the first n ages.
+  var best: List<Bound> = [Bound {}]
   for oldest in 0..template.ages.size {
     invariant best.size == oldest + 1
-    invariant every n, count in best { is_best(template, pieces, count, n) }
-    invariant every count in best { count.animals <= best[oldest].animals <= pieces.size }
-    invariant every count in best {
-      every it in count.groups { it.animals > 0 }
+    invariant every n, bound in best { is_best(template, pieces, bound, n) }
+    invariant every bound in best { bound.animals <= best[oldest].animals <= pieces.size }
+    invariant every bound in best {
+      every it in bound.groups { it.animals > 0 }
     }
 
     var chosen = best[oldest]
@@ -64,7 +64,7 @@ pub fn minimum(template: Template, pieces: [Piece]) -> Count {
       group = strongest_group(template, tallies, Span { youngest, oldest })
       younger = best[youngest]
       if younger.animals + group.animals > chosen.animals {
-        chosen = Count {
+        chosen = Bound {
           animals: younger.animals + group.animals,
           groups: younger.groups + [group],
         }

@@ -1,6 +1,6 @@
-// What a count means, for the claims in counting.stet. None of this runs, and it shares no function
-// with the code that it judges.
-part of counting
+// What a bound means, for the claims in lower_bound.stet. None of this runs, and it shares no
+// function with the code that it judges.
+part of lower_bound
 
 // Returns how many of a part one body has.
 spec fn in_one_body(template: Template, part: Part) -> Int {
@@ -77,12 +77,12 @@ pub proof fn each_group_holds(
 
 spec fn total(groups: [Group]) -> Int { groups.sum(group => group.animals) }
 
-// Returns whether the count's groups establish it, and no other groups would establish more.
-spec fn is_best(template: Template, pieces: [Piece], count: Count, age_count: Int) -> Bool {
-  is_argument(template, pieces, count.groups, age_count)
-    and count.animals == total(count.groups)
+// Returns whether the bound's groups establish it, and no other groups would establish more.
+spec fn is_best(template: Template, pieces: [Piece], bound: Bound, age_count: Int) -> Bool {
+  is_argument(template, pieces, bound.groups, age_count)
+    and bound.animals == total(bound.groups)
     and every other: [Group] {
-      if is_argument(template, pieces, other, age_count) { total(other) <= count.animals }
+      if is_argument(template, pieces, other, age_count) { total(other) <= bound.animals }
     }
 }
 

@@ -1,5 +1,5 @@
 // The proofs that a count never overstates, and never falls as finds are added.
-part of counting
+part of lower_bound
 
 // Where a piece really came from. `animal` is a position in the herd.
 pub data Origin { piece: Piece, animal: Int, side: Side }
@@ -37,17 +37,17 @@ pub proof fn never_overstates(template: Template, pieces: [Piece], herd: [Int], 
   require shows_as_much(origins.map(origin => origin.piece), pieces)
   require could_leave(template, herd, origins)
 
-  claim if minimum(template, pieces) returns count { count.animals <= herd.size }
+  claim if minimum(template, pieces) returns bound { bound.animals <= herd.size }
 
-  if minimum(template, pieces) returns count {
+  if minimum(template, pieces) returns bound {
     argument_survives(
       template,
       pieces,
       origins.map(origin => origin.piece),
-      count.groups,
+      bound.groups,
       template.ages.size,
     )
-    argument_fits_herd(template, herd, origins, count.groups, template.ages.size)
+    argument_fits_herd(template, herd, origins, bound.groups, template.ages.size)
   }
 }
 
@@ -58,7 +58,7 @@ pub proof fn one_bone_is_one_animal(template: Template, pieces: [Piece], side: S
   require every zone in 0..max_zones { not (pieces[0].zones[zone] and pieces[1].zones[zone]) }
   require every piece in pieces { agrees(Origin { piece, animal: 0, side }, [age]) }
 
-  claim if minimum(template, pieces) returns count { count.animals <= 1 }
+  claim if minimum(template, pieces) returns bound { bound.animals <= 1 }
 
   origins = [
     Origin { piece: pieces[0], animal: 0, side },
