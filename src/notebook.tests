@@ -209,7 +209,7 @@ pub fn Published.changed_labels(self, later: Notebook) -> List<Text> {
   })
 }
 
-pub fn Published.revised_species(self, later: Notebook) -> List<Text> {
+pub fn Published.edited_species(self, later: Notebook) -> List<Text> {
   species_names.filter(species => {
     @book.entries.any(entry => @has(entry) and entry.species == species)
       and @book.templates[species] != later.templates[species]

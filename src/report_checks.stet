@@ -100,13 +100,13 @@ fn list_changes(_: Volunteer, request: Request, dig: Name, name: Name, wanted: W
     })
 
     // A count may take 60 MB, so it's only read if some template differs.
-    var revised = past.species_edited_since(state, revision)
-    if not revised.is_empty() {
+    var edited = past.species_edited_since(state, revision)
+    if not edited.is_empty() {
       counted = counted_species(state, dig, name)
-      revised.retain(species => counted.has(species))
+      edited.retain(species => counted.has(species))
     }
 
-    Changes { items: page.items, next: page.next, revised }
+    Changes { items: page.items, next: page.next, revised: edited }
   })
 }
 

@@ -62,16 +62,16 @@ pub type State {
   // By dig and label. Only `set_fragment` changes it.
   pub readonly fragments: store.Table<(Text, Text), Fragment> = store.Table(),
 
-  // How many fragments of a species name each term, if any do. A revised template is checked
+  // How many fragments of a species name each term, if any do. An edited template is checked
   // against this, since a change hasn't time to read every fragment.
   uses: store.Table<(Text, Term), Int> = store.Table(),
 
   // By dig and name.
   pub selections: store.Table<(Text, Text), Selection> = store.Table(),
 
-  // Changes to fragments and templates are numbered from 1, and this is the latest number. So a
-  // revision names a moment, even if the clock is set back. 0 is when the server began to keep
-  // history.
+  // Each change to a fragment and each edit of a template gets the next number, which is its
+  // revision. This is the latest. So a revision names a moment, even if the clock is set back. 0 is
+  // when the server began to keep history.
   pub readonly revision: Int = 0,
 
   // By dig, label and revision. Only `set_fragment` adds to it.

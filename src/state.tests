@@ -110,17 +110,17 @@ test "a fragment is in a dig, and fits its template" {
   expect not may_record("pit", fragment_of("wolf", "antler"))
 }
 
-fn may_revise(revise: fn(edit List<skeleton.Bone>)) -> Bool {
+fn may_edit_bones(make_edit: fn(edit List<skeleton.Bone>)) -> Bool {
   Template { ages, bones } = samples.wolf()
-  var revised = bones
-  revise(edit revised)
-  is_allowed("cy", :curator, state => state.set_template("wolf", Template { ages, bones: revised }))
+  var edited = bones
+  make_edit(edit edited)
+  is_allowed("cy", :curator, state => state.set_template("wolf", Template { ages, bones: edited }))
 }
 
 test "a template keeps what its fragments name" {
-  expect may_revise(bones => _ = bones.remove(1))
-  expect may_revise(bones => bones.reverse())
-  expect not may_revise(bones => _ = bones.remove(0))
+  expect may_edit_bones(bones => _ = bones.remove(1))
+  expect may_edit_bones(bones => bones.reverse())
+  expect not may_edit_bones(bones => _ = bones.remove(0))
   expect not is_allowed("cy", :curator, state => state.templates.remove("wolf"))
 }
 
@@ -129,7 +129,7 @@ pub fn wolf_with(bone_count: Int) -> Template {
   Template { ages: samples.wolf().ages, bones: samples.wolf().bones[..bone_count] }
 }
 
-// Returns whether Cy may revise the wolf's template, and leave these rows among the past ones.
+// Returns whether Cy may edit the wolf's template, and leave these rows among the past ones.
 fn may_leave_templates(rewrite: fn(edit store.Table<(Text, Int), Template>)) -> Bool {
   is_allowed("cy", :curator, state => {
     state.set_template("wolf", wolf_with(1))

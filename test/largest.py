@@ -31,10 +31,10 @@ def check_many_species(token):
         client.call(204, "DELETE", f"/digs/zoo/fragments/{kind}")
     timed(token, 200, "PUT", "/templates/kind-0", template(midline=1))
     assert timed(token, 200, "GET", "/digs/zoo/reports/all/templates/kind-0") == template(midline=0)
-    revised = kinds if IS_FULL else kinds[:3]
-    for kind in revised[1:]:
+    edited = kinds if IS_FULL else kinds[:3]
+    for kind in edited[1:]:
         client.call(200, "PUT", f"/templates/{kind}", template(midline=1))
-    assert timed(token, 200, "GET", "/digs/zoo/reports/all/changes")["revised"] == sorted(revised)
+    assert timed(token, 200, "GET", "/digs/zoo/reports/all/changes")["revised"] == sorted(edited)
 
 
 def check_reports(token, i):

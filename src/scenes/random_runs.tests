@@ -52,8 +52,8 @@ fn restore_both(clients: [TestClient], edit book: Notebook, edit rng: Rng) {
   }
 }
 
-// Makes one find, correction, removal or revision, on the server and in the notebook. Half the time
-// it tries a restore first.
+// Makes one find, correction, removal or template edit, on the server and in the notebook. Half the
+// time it tries a restore first.
 fn change_both(clients: [TestClient], edit book: Notebook, edit rng: Rng) {
   if rng.below(2) == 0 { restore_both(clients, edit book, edit rng) }
 
@@ -161,7 +161,7 @@ fn expect_report(client: TestClient, path: Str, published: notebook.Published, b
     }
   }
 
-  (labels, revised) = (published.changed_labels(book), published.revised_species(book))
+  (labels, revised) = (published.changed_labels(book), published.edited_species(book))
   changes = paged(client, "{path}/changes", revised)
   expect changes.size == labels.size
   for at, label in labels {
@@ -171,7 +171,7 @@ fn expect_report(client: TestClient, path: Str, published: notebook.Published, b
   }
 }
 
-test "finds, corrections, removals, restores and revisions go as in a notebook" (seed: u64)
+test "finds, corrections, removals, restores and edits go as in a notebook" (seed: u64)
     with scenarios {
   set_time_limit(5m)
   with_notebook((clients, book) => {

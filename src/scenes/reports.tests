@@ -95,7 +95,7 @@ test "whatever fails, a report is kept whole or not at all, and a retry gets it"
   })
 }
 
-test "a report is of one moment, while others record, remove and revise" with scenarios {
+test "a report is of one moment, while others record, remove and edit" with scenarios {
   with_pit(ann => {
     (boss, path) = (log_in("boss"), "/digs/pit/reports/a")
     expect select(ann, everywhere).status() == 201

@@ -51,7 +51,7 @@ test "a template that makes no sense is refused, with the reason" with scenarios
   })
 }
 
-test "a template can be revised, but can't lose what a fragment names" with scenarios {
+test "a template can be edited, but can't lose what a fragment names" with scenarios {
   with_pit(ann => {
     boss = log_in("boss")
     expect record(ann, find_json("1", what: fused_femur)).status() == 201
@@ -201,7 +201,7 @@ test "a tag is good until its template changes, and never again" (seed: u64) wit
   })
 }
 
-test "whatever fails, at most one of the revisions sent with one tag is saved" with scenarios {
+test "whatever fails, at most one of the edits sent with one tag is saved" with scenarios {
   with_pit(_ => {
     curators = [log_in("boss"), member("cy", :curator), member("di", :curator)]
     tag = curators[0].get("/templates/wolf").header("etag")
