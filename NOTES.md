@@ -31,8 +31,7 @@
   upper case, so "hc-1" is "HC-1".
 - A square is a column from A to ZZZ and a row from 0 to 99999. "b07" is "B7", and AA follows Z.
 - A depth is whole centimeters below the dig's datum, within 10 km, and is negative above it.
-- An area includes its edges and both of its depths. With no `to` it's one square, and a depth that's
-  left out is no limit.
+- An area with no `to` is one square, and a depth that it leaves out is no limit.
 
 ### Templates
 - Ages belong to a species and stages to a bone, so that a femur's age can be compared with a jaw's.
