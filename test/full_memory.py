@@ -5,6 +5,11 @@ import itertools
 from harness import Client, Server
 from large_inputs import find, template
 
+# The store rewrites its log a minute after it starts. If this server is nearly full just then, it hasn't
+# the memory to copy the template, and a write gets the 500 that README.md warns of. A restart with some
+# 4,000 finds to go keeps that moment clear of the end, however long the first ones took.
+RESTART_AT = 15_000
+
 
 def main():
     with Server(STET_MEMORY="96M") as server:
@@ -16,6 +21,9 @@ def main():
 
         ann = Client(joined["token"])
         for i in itertools.count():
+            if i == RESTART_AT:
+                server.kill_and_restart()
+                ann = Client(joined["token"])
             status, _ = ann.send("POST", "/digs/pit/fragments", {"label": f"hc-{i}", **find(i)})
             if status != 201:
                 break
